@@ -1,0 +1,137 @@
+// A square grid as bit masks, and the scans that move a beam across it.
+
+pub const max_side = 8
+
+pub type Side = Int where 1 <= it <= max_side
+
+// A row or a column, counted from the top left.
+pub type Line = Int where 0 <= it < max_side
+
+// Whatever the grid's side, the square at a given row and column is number 8 * row + column.
+pub type Square = Int where 0 <= it < 64
+
+// A set of squares, with a bit for each.
+pub type Squares = u64
+
+pub type Direction = north | east | south | west
+
+// A rising mirror is drawn as / and a falling one as \. Both of a mirror's faces reflect.
+pub type Slant = rising | falling
+
+// An arrangement of mirrors. No square is in both sets.
+pub data Layout { rising: Squares = 0, falling: Squares = 0 }
+
+// A place on the border where a beam can enter or leave.
+pub data Gate { edge: Direction, line: Line }
+
+// A beam between two bounces. `ahead` has the squares between it and the border.
+pub data Ray { heading: Direction, line: Line, ahead: Squares }
+
+const first_row: Squares = 0xff
+const first_column: Squares = 0x0101_0101_0101_0101
+
+pub inline fn square_at(row: Line, column: Line) -> Square { 8 * row + column }
+pub inline fn row_of(square: Square) -> Line { square >> 3 }
+pub inline fn column_of(square: Square) -> Line { square & 7 }
+pub inline fn only(square: Square) -> Squares { u64(1) << square }
+pub inline fn has(squares: Squares, square: Square) -> Bool { (squares >> square) & 1 == 1 }
+
+pub inline fn all_squares(side: Side) -> Squares {
+  claim every square in 0..64 {
+    has(result, square) == (square / 8 < side and square % 8 < side)
+  } by bits
+
+  (first_row >> (8 - side)) * (first_column >> (8 * (8 - side)))
+}
+
+pub table Direction.opposite(self) -> Direction {
+  :north => :south
+  :east  => :west
+  :south => :north
+  :west  => :east
+}
+
+pub inline fn Direction.is_horizontal(self) -> Bool { self is :east | :west }
+
+// Whether the squares' numbers go up in this direction.
+inline fn Direction.is_ascending(self) -> Bool { self is :east | :south }
+
+pub table reflect(heading: Direction, slant: Slant) -> Direction {
+  :north | :rising  => :east
+  :east  | :rising  => :north
+  :south | :rising  => :west
+  :west  | :rising  => :south
+  :north | :falling => :west
+  :east  | :falling => :south
+  :south | :falling => :east
+  :west  | :falling => :north
+}
+
+// Returns the mask of the row or the column that runs in this direction.
+pub inline fn line_mask(direction: Direction, line: Line) -> Squares {
+  if direction.is_horizontal() { first_row << (8 * line) } else { first_column << line }
+}
+
+pub inline fn Layout.mirrors(self) -> Squares { @rising | @falling }
+
+// The square has to hold a mirror.
+pub inline fn Layout.slant_at(self, square: Square) -> Slant {
+  if has(@rising, square) { :rising } else { :falling }
+}
+
+pub inline fn Layout.with_mirror(self, square: Square, slant: Slant) -> Layout {
+  match slant {
+    :rising => Layout { ..self, rising: @rising | only(square) }
+    :falling => Layout { ..self, falling: @falling | only(square) }
+  }
+}
+
+// `grid` is the mask of all of the grid's squares.
+pub inline fn Ray.entering(grid: Squares, gate: Gate) -> Ray {
+  ahead = grid & line_mask(gate.edge, gate.line)
+  Ray { heading: gate.edge.opposite(), line: gate.line, ahead }
+}
+
+// Returns the ray that leaves a mirror of this slant on this square.
+pub inline fn Ray.bounced(self, grid: Squares, square: Square, slant: Slant) -> Ray {
+  heading = reflect(@heading, slant)
+  line = if heading.is_horizontal() { row_of(square) } else { column_of(square) }
+  Ray { heading, line, ahead: grid & line_mask(heading, line) & beyond(square, heading) }
+}
+
+// Finds the first of these squares that the ray meets, with one bit scan.
+pub inline fn Ray.first_of(self, squares: Squares) -> Square? {
+  claim (result is none) == (@ahead & squares == 0)
+  claim if result is some(first) {
+    has(@ahead & squares, first) and @before(first) & squares == 0
+  }
+
+  met = @ahead & squares
+  if met == 0 { return none }
+  if @heading.is_ascending() { met.trailing_zeros() } else { 63 - met.leading_zeros() }
+}
+
+// Returns the squares that the ray crosses on its way to this one.
+pub inline fn Ray.before(self, square: Square) -> Squares {
+  @ahead & ~(only(square) | beyond(square, @heading))
+}
+
+// Returns where the ray leaves the grid if nothing is in its way.
+pub inline fn Ray.exit(self) -> Gate { Gate { edge: @heading, line: @line } }
+
+// Within the square's own row or column, these are the squares that come after it.
+inline fn beyond(square: Square, heading: Direction) -> Squares {
+  if heading.is_ascending() { ~u64(1) <<% square } else { only(square) - 1 }
+}
+
+// Lists the gates clockwise, from the top of the first column.
+pub fn gates(side: Side) -> List<Gate> {
+  var all = List<Gate>()
+  for edge in Direction.all {
+    for step in 0..side {
+      all.push(Gate { edge, line: if edge is :north | :east { step } else { side - 1 - step } })
+    }
+  }
+
+  all
+}

@@ -1,0 +1,74 @@
+// Slow and obvious versions of the rules, for tests to compare the real code with. They go a square
+// at a time, and use the program's types but none of its functions.
+import random
+import ./beams { Clue }
+import ./grid { Direction, Gate, Layout, Side }
+
+pub fn bit(row: Int, column: Int) -> u64 { u64(1) << (8 * row + column) }
+
+// Reads rows such as "./." that are separated by spaces.
+pub fn layout(drawing: Str) -> Layout {
+  var result = Layout {}
+  for row, line in drawing.words().list() {
+    for column, symbol in line.bytes {
+      if symbol == '/' { result.rising |= bit(row, column) }
+      if symbol == '\\' { result.falling |= bit(row, column) }
+    }
+  }
+
+  result
+}
+
+// The seed also chooses how crowded it is, from a few mirrors to one on every square.
+pub fn random_layout(side: Side, seed: u64) -> Layout {
+  var rng = random.new(seed), result = Layout {}
+  choices = 2 + rng.below(10)
+  for row in 0..side {
+    for column in 0..side {
+      choice = rng.below(choices)
+      if choice == 0 { result.rising |= bit(row, column) }
+      if choice == 1 { result.falling |= bit(row, column) }
+    }
+  }
+
+  result
+}
+
+// A beam that's about to enter the square at `row` and `column`. `down` and `right` are its step.
+pub data Walker { row: Int, column: Int, down: Int, right: Int }
+
+pub fn Walker.entering(side: Side, gate: Gate) -> Walker {
+  match gate.edge {
+    :north => Walker { row: 0, column: gate.line, down: 1, right: 0 }
+    :south => Walker { row: side - 1, column: gate.line, down: -1, right: 0 }
+    :west => Walker { row: gate.line, column: 0, down: 0, right: 1 }
+    :east => Walker { row: gate.line, column: side - 1, down: 0, right: -1 }
+  }
+}
+
+pub fn Walker.exit(self, side: Side) -> Gate? {
+  if @row < 0 { return Gate { edge: :north, line: @column } }
+  if @row >= side { return Gate { edge: :south, line: @column } }
+  if @column < 0 { return Gate { edge: :west, line: @row } }
+  if @column >= side { return Gate { edge: :east, line: @row } }
+  none
+}
+
+// Crosses one square, and returns whether it had a mirror.
+pub fn Walker.step(edit self, mirrors: Layout) -> Bool {
+  is_rising = mirrors.rising & bit(@row, @column) != 0
+  is_falling = mirrors.falling & bit(@row, @column) != 0
+  if is_rising { (@down, @right) = (-@right, -@down) }
+  if is_falling { (@down, @right) = (@right, @down) }
+  @row += @down
+  @column += @right
+  is_rising or is_falling
+}
+
+pub fn trace(side: Side, mirrors: Layout, entry: Gate) -> Clue {
+  var walker = Walker.entering(side, entry), bounces = 0
+  loop {
+    if walker.exit(side) is some(exit) { return Clue { entry, exit, bounces } }
+    if walker.step(mirrors) { bounces += 1 }
+  }
+}
