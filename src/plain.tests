@@ -72,3 +72,22 @@ pub fn trace(side: Side, mirrors: Layout, entry: Gate) -> Clue {
     if walker.step(mirrors) { bounces += 1 }
   }
 }
+
+pub fn fits(side: Side, mirrors: Layout, clues: [Clue]) -> Bool {
+  clues.all(clue => trace(side, mirrors, clue.entry) == clue)
+}
+
+// There are 3 to the power of the number of squares, so keep the side small.
+pub fn every_layout(side: Side) -> List<Layout> {
+  var all: List<Layout> = [Layout {}]
+  for row in 0..side {
+    for column in 0..side {
+      for old_layout in copy all {
+        all.push(Layout { ..old_layout, rising: old_layout.rising | bit(row, column) })
+        all.push(Layout { ..old_layout, falling: old_layout.falling | bit(row, column) })
+      }
+    }
+  }
+
+  all
+}
