@@ -91,3 +91,35 @@ pub fn every_layout(side: Side) -> List<Layout> {
 
   all
 }
+
+// Returns the ways to fill in the squares outside `known` so that one beam fits its clue. Each is
+// a layout, and the squares that are known once the beam has crossed them.
+pub fn completions(side: Side, clue: Clue, mirrors: Layout, known: u64) -> List<(Layout, u64)> {
+  var found = List<(Layout, u64)>()
+  var waiting: List<(Walker, Int, Layout, u64)> = [
+    (Walker.entering(side, clue.entry), 0, mirrors, known),
+  ]
+
+  while waiting.pop() is some((walker, bounces, so_far, seen)) {
+    if bounces > clue.bounces { continue }
+    if walker.exit(side) is some(exit) {
+      if exit == clue.exit and bounces == clue.bounces { found.push((so_far, seen)) }
+      continue
+    }
+
+    here = bit(walker.row, walker.column)
+    var choices: List<Layout> = [so_far]
+    if seen & here == 0 {
+      choices.push(Layout { ..so_far, rising: so_far.rising | here })
+      choices.push(Layout { ..so_far, falling: so_far.falling | here })
+    }
+
+    for choice in choices {
+      var next = walker
+      has_bounced = next.step(choice)
+      waiting.push((next, bounces + Int(has_bounced), choice, seen | here))
+    }
+  }
+
+  found
+}

@@ -1,0 +1,49 @@
+import ./plain
+
+const unlimited = 1 << 40
+
+fn in_order(routes: [(grid.Layout, u64)]) -> List<(u64, u64, u64)> {
+  routes.map(((layout, settled)) => (layout.rising, layout.falling, settled)).sorted()
+}
+
+test "it finds the routes that trying each square in turn does" (
+  side: Side,
+  seed: u64,
+  known: u64,
+) {
+  set_time_limit(120s)
+  answer = plain.random_layout(side, seed)
+  settled = known.rotate_left(Int(seed % 64)) & grid.all_squares(side)
+  layout = grid.Layout { rising: answer.rising & settled, falling: answer.falling & settled }
+
+  // The plain version takes ten times as long for each bounce, so large grids get short beams.
+  max_bounces = if side <= 3 { 18 } else if side <= 5 { 5 } else { 3 }
+  for clue in beams.all_clues(side, answer).filter(clue => clue.bounces <= max_bounces) {
+    routes = find(side, clue, Marks { layout, settled }, unlimited) else panic("there's no limit")
+    expect in_order(routes.all.map(route => (route.layout, route.settled)))
+      == in_order(plain.completions(side, clue, layout, settled))
+  }
+}
+
+test "a list that would take too much work isn't given in part" {
+  // This beam steps down a row, which it can do in any of the four columns.
+  clue = Clue {
+    entry: Gate { edge: :west, line: 0 },
+    exit: Gate { edge: :east, line: 1 },
+    bounces: 2,
+  }
+
+  routes = find(4, clue, Marks {}, 8) else panic("eight trials are enough")
+  expect routes.all.size == 4 and routes.trials == 8
+  expect find(4, clue, Marks {}, 7) is none
+}
+
+test "the work is counted from the easier end" (side: Side, seed: u64, known: u64) {
+  answer = plain.random_layout(side, seed)
+  layout = grid.Layout { rising: answer.rising & known, falling: answer.falling & known }
+  marks = Marks { layout, settled: known & grid.all_squares(side) }
+  for clue in beams.all_clues(side, answer) {
+    reversed = Clue { ..clue, entry: clue.exit, exit: clue.entry }
+    expect find(side, clue, marks, 30)?.trials == find(side, reversed, marks, 30)?.trials
+  }
+}
