@@ -12,3 +12,36 @@ pub inline fn Marks.with_empty(self, squares: Squares) -> Marks {
 pub inline fn Marks.with_mirror(self, square: Square, slant: Slant) -> Marks {
   Marks { layout: @layout.with_mirror(square, slant), settled: @settled | grid.only(square) }
 }
+
+// Whether a layout has just what the marks say on every settled square.
+spec fn Marks.allows(self, layout: Layout) -> Bool {
+  layout.rising & @settled == @layout.rising and layout.falling & @settled == @layout.falling
+}
+
+// Returns the marks that the two have in common.
+pub fn Marks.shared_with(self, other: Marks) -> Marks {
+  // Whichever of the two is right, the shared marks are right.
+  claim every layout: Layout {
+    if @allows(layout) or other.allows(layout) { result.allows(layout) }
+  }
+
+  settled = @settled & other.settled & ~@differences(other)
+  Marks {
+    layout: Layout { rising: @layout.rising & settled, falling: @layout.falling & settled },
+    settled,
+  }
+}
+
+// Whether there's a square that both have settled, and in different ways.
+pub fn Marks.clashes_with(self, other: Marks) -> Bool {
+  // Marks that clash can't both be right.
+  claim every layout: Layout {
+    if @allows(layout) and other.allows(layout) { not result }
+  }
+
+  @settled & other.settled & @differences(other) != 0
+}
+
+inline fn Marks.differences(self, other: Marks) -> Squares {
+  (@layout.rising ^ other.layout.rising) | (@layout.falling ^ other.layout.falling)
+}
