@@ -9,63 +9,54 @@ import ./marks { Marks }
 
 pub type Answers = no_answer | one(Layout) | several
 
-// `tested` counts the partial layouts that the search looked at.
-pub data Outcome { answers: Answers = :no_answer, tested: Size = 0 }
+type Search { squares: Squares, answers: Answers = :no_answer }
 
-pub fn find_answers(side: Side, clues: [Clue]) -> Outcome {
+pub fn find_answers(side: Side, clues: [Clue]) -> Answers {
   // A beam with few bounces has few routes, and the squares that it settles hem in the others.
   order = clues.sorted_by(clue => clue.bounces)
-  var outcome = Outcome {}
-  outcome.start_beam(grid.all_squares(side), order, Marks {})
-  outcome
+  var search = Search { squares: grid.all_squares(side) }
+  search.start_beam(order, Marks {})
+  search.answers
 }
 
 // Looks for the answers that have these marks and fit these remaining clues.
-fn Outcome.start_beam(edit self, squares: Squares, clues: [Clue], marks: Marks) {
+fn Search.start_beam(edit self, clues: [Clue], marks: Marks) {
   if clues.first() is some(clue) {
-    return @follow(squares, clues, marks, Ray.entering(squares, clue.entry), clue.bounces)
+    return @follow(clues, marks, Ray.entering(@squares, clue.entry), clue.bounces)
   }
 
   // A square that no beam crosses could hold anything.
-  is_only_answer = @answers is :no_answer and marks.settled == squares
+  is_only_answer = @answers is :no_answer and marks.settled == @squares
   @answers = if is_only_answer { :one(marks.layout) } else { :several }
 }
 
 // Carries on with the first clue's beam, which has to bounce this many more times.
-fn Outcome.follow(
-  edit self,
-  squares: Squares,
-  clues: [Clue],
-  marks: Marks,
-  ray: Ray,
-  bounces: Size,
-) {
+fn Search.follow(edit self, clues: [Clue], marks: Marks, ray: Ray, bounces: Size) {
   if @answers is :several { return }
-  @tested += 1
   exit = clues[0].exit
   mirror = ray.first_of(marks.layout.mirrors())
   if bounces == 0 {
     if mirror is none and ray.exit() == exit {
-      @start_beam(squares, clues[1..], marks.with_empty(ray.ahead))
+      @start_beam(clues[1..], marks.with_empty(ray.ahead))
     }
 
     return
   }
 
   // The last bounce has to be in line with the exit.
-  allowed = if bounces == 1 { grid.line_mask(exit.edge, exit.line) } else { squares }
+  allowed = if bounces == 1 { grid.line_mask(exit.edge, exit.line) } else { @squares }
   reach = if mirror is some(square) { ray.before(square) } else { ray.ahead }
   var open = reach & allowed & ~marks.settled
   while ray.first_of(open) is some(square) {
     open ^= grid.only(square)
     for slant in Slant.all {
       guess = marks.with_empty(ray.before(square)).with_mirror(square, slant)
-      @follow(squares, clues, guess, ray.bounced(squares, square, slant), bounces - 1)
+      @follow(clues, guess, ray.bounced(@squares, square, slant), bounces - 1)
     }
   }
 
   if mirror is some(square) {
-    onward = ray.bounced(squares, square, marks.layout.slant_at(square))
-    @follow(squares, clues, marks.with_empty(reach), onward, bounces - 1)
+    onward = ray.bounced(@squares, square, marks.layout.slant_at(square))
+    @follow(clues, marks.with_empty(reach), onward, bounces - 1)
   }
 }

@@ -16,7 +16,7 @@ test "every 3 by 3 layout is called unique just if no other has its clues" {
   }
 
   expect by_clues.any((_, layouts) => layouts.size > 1)
-  for clues, layouts in by_clues { expect find_answers(3, clues).answers == answers_of(layouts) }
+  for clues, layouts in by_clues { expect find_answers(3, clues) == answers_of(layouts) }
 }
 
 const small_layouts: List<Layout> = plain.every_layout(3)
@@ -34,19 +34,19 @@ test "with clues left out or wrong, it agrees with trying every layout" (
 
   if wrong is some(at) { clues[at % clues.size].bounces += 2 }
   fitting = small_layouts.filter(layout => plain.fits(3, layout, clues))
-  expect find_answers(3, clues).answers == answers_of(fitting)
+  expect find_answers(3, clues) == answers_of(fitting)
 }
 
 test "a square that no beam crosses allows several answers" {
-  expect find_answers(1, []).answers == :several
+  expect find_answers(1, []) == :several
 
   // The first two clues of an empty grid are for two of its three columns.
   clues = beams.all_clues(3, Layout {})
-  expect find_answers(3, clues[..2]).answers == :several
-  expect find_answers(3, clues[..3]).answers == :one(Layout {})
+  expect find_answers(3, clues[..2]) == :several
+  expect find_answers(3, clues[..3]) == :one(Layout {})
 }
 
 test "the corners of the largest grid are searched" {
   layout = plain.layout(`/......\ ........ ........ ...\.... ........ ........ ........ /....../`)
-  expect find_answers(8, beams.all_clues(8, layout)).answers == :one(layout)
+  expect find_answers(8, beams.all_clues(8, layout)) == :one(layout)
 }
