@@ -73,6 +73,7 @@ pub inline fn line_mask(direction: Direction, line: Line) -> Squares {
 }
 
 pub inline fn Layout.mirrors(self) -> Squares { @rising | @falling }
+pub fn Layout.mirror_count(self) -> Int { @mirrors().count_ones() }
 
 // The square has to hold a mirror.
 pub inline fn Layout.slant_at(self, square: Square) -> Slant {

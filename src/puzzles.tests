@@ -1,0 +1,42 @@
+import ./plain
+
+fn first_set(level: Level, seed: u64) -> Puzzle {
+  var rng = random.new(seed)
+  for _ in 0..100 {
+    if try_to_set(level, edit rng) is some(puzzle) { return puzzle }
+  }
+
+  panic("a hundred tries should be plenty")
+}
+
+// Finds every answer with the plain version.
+fn plain_answers(puzzle: Puzzle) -> List<(Layout, u64)> {
+  var cases: List<(Layout, u64)> = [(Layout {}, 0)]
+  for clue in puzzle.clues.sorted_by(clue => clue.bounces) {
+    cases = cases.flat_map(((layout, known)) => plain.completions(puzzle.side, clue, layout, known))
+  }
+
+  cases
+}
+
+test "a puzzle of each level has one answer, and is as its level describes" {
+  set_time_limit(120s)
+  level = each(Level.all)
+  puzzle = first_set(level, u64(each(0..4)))
+  expect puzzle.side == level.side and puzzle.level() == level
+  expect level.min_mirrors <= puzzle.answer.mirror_count() <= level.max_mirrors
+  expect puzzle.hints.any(hint => hint.method() == level.limits().hardest)
+  expect level.hides_beams() or puzzle.clues.size == 2 * level.side
+
+  [(answer, known)] = plain_answers(puzzle) else panic("there should be just one")
+  expect answer == puzzle.answer and known.count_ones() == level.side * level.side
+}
+
+test "the hardest levels leave beams out" {
+  level = each(Level.hard, Level.expert)
+  expect first_set(level, 1).clues.size < 2 * level.side
+}
+
+test "clues that can't be solved make no puzzle" {
+  expect Puzzle.from_clues(3, beams.all_clues(3, Layout {})[..2], :expert) is none
+}
