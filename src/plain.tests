@@ -123,3 +123,28 @@ pub fn completions(side: Side, clue: Clue, mirrors: Layout, known: u64) -> List<
 
   found
 }
+
+// Returns the layout's four rotations, each followed by its reflection in a vertical line.
+pub fn images(side: Side, mirrors: Layout) -> List<Layout> {
+  var all = List<Layout>(), turned = mirrors
+  for _ in 0..4 {
+    all.push(turned)
+    all.push(rearranged(side, turned, (row, column) => bit(row, side - 1 - column)))
+    turned = rearranged(side, turned, (row, column) => bit(column, side - 1 - row))
+  }
+
+  all
+}
+
+// Both a quarter turn and that reflection change every mirror's slant.
+fn rearranged(side: Side, mirrors: Layout, new_place: fn(Int, Int) -> u64) -> Layout {
+  var result = Layout {}
+  for row in 0..side {
+    for column in 0..side {
+      if mirrors.rising & bit(row, column) != 0 { result.falling |= new_place(row, column) }
+      if mirrors.falling & bit(row, column) != 0 { result.rising |= new_place(row, column) }
+    }
+  }
+
+  result
+}
