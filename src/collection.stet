@@ -1,0 +1,73 @@
+// Gathers the puzzles of one booklet.
+import parallel
+import random
+import ./levels { Level }
+import ./puzzles { Puzzle }
+import ./symmetry { Shape }
+
+// Puzzles that are rotations or reflections of each other have answers that are too, so it's enough
+// to keep the answers' shapes apart. That also catches one answer with two choices of beams.
+pub type Collection { pub readonly puzzles: List<Puzzle>, shapes: Set<Shape> }
+
+pub type Count = Int where it >= 1
+
+// The search gave up after this many puzzles of a level, as it was only finding the same ones
+// again.
+pub data RanOut { level: Level, found: Size }
+
+// Tries are made on all cores, this many at a time.
+const batch_size = 32
+
+// About half of all tries make a puzzle, so this many without a new one means that few are left.
+const max_fruitless_tries = 10_000
+
+pub fn Collection.new() -> Collection { Collection { puzzles: [], shapes: Set() } }
+
+// Adds the puzzle in order of score. Returns false if it, or an image of it, is already there.
+pub fn Collection.add(edit self, take puzzle: Puzzle) -> Bool {
+  shape = symmetry.shape_of(puzzle.side, puzzle.answer)
+  if @shapes.has(shape) { return false }
+  @shapes.add(shape)
+  at = @puzzles.partition_point(earlier => earlier.score <= puzzle.score)
+  @puzzles.insert(at, puzzle)
+  true
+}
+
+// Shares the count evenly among the levels. The easier ones get any that are left over.
+pub fn gather(count: Count, wanted: [Level], seed: u64) -> Collection {
+  require wanted.size > 0
+
+  var collection = Collection.new()
+  for at, level in wanted {
+    share = count / wanted.size + Int(at < count % wanted.size)
+    collection.add_level(level, share, seed, max_fruitless_tries)
+  }
+
+  collection
+}
+
+fn Collection.add_level(edit self, level: Level, count: Int, seed: u64, patience: Size) {
+  var found = 0, tries = 0, fruitless = 0
+  while found < count {
+    for candidate in take try_batch(level, seed, tries) {
+      if found == count { break }
+      if candidate is some(puzzle) and @add(puzzle) {
+        found += 1
+        fruitless = 0
+      } else {
+        fruitless += 1
+        if fruitless > patience { fail RanOut { level, found } }
+      }
+    }
+
+    tries += batch_size
+  }
+}
+
+// Each try has its own stream of random numbers, so the number of cores makes no difference.
+fn try_batch(level: Level, seed: u64, first_try: Int) -> List<Puzzle?> {
+  parallel.filled_by(batch_size, i => {
+    var rng = random.stream(seed, (first_try + i) * Level.all.size + Int(level))
+    puzzles.try_to_set(level, edit rng)
+  })
+}

@@ -1,0 +1,47 @@
+import ./beams
+import ./grid { Layout }
+import ./plain
+
+fn puzzle_of(answer: Layout) -> Puzzle {
+  Puzzle.from_clues(4, beams.all_clues(4, answer), :expert) else panic("this one can be solved")
+}
+
+test "a puzzle is refused in any rotation or reflection, or with other beams" {
+  answer = plain.layout(`/... ..\. ./.. ....`)
+  var collection = Collection.new()
+  expect collection.add(puzzle_of(answer))
+  for image in plain.images(4, answer) { expect not collection.add(puzzle_of(image)) }
+
+  fewer_beams =
+    Puzzle.from_clues(4, beams.all_clues(4, answer)[1..], :expert) else panic("solvable")
+  expect not collection.add(fewer_beams)
+  expect collection.add(puzzle_of(plain.layout(`\... ..\. ./.. ....`)))
+  expect collection.puzzles.size == 2
+}
+
+// There are only some thousands of these, so a run of this length meets many twice.
+test "a long run of small puzzles has no two alike" {
+  set_time_limit(120s)
+  collection = gather(1000, [:beginner], 1)
+  expect collection.puzzles.size == 1000
+  var seen = Set<Layout>()
+  for puzzle in collection.puzzles {
+    expect not seen.has(puzzle.answer)
+    seen.extend(plain.images(4, puzzle.answer))
+  }
+}
+
+test "the levels share the count, and scores never fall" {
+  set_time_limit(120s)
+  all = gather(7, Level.all, 2).puzzles
+  expect all.map(puzzle => puzzle.level())
+    == [:beginner, :beginner, :easy, :easy, :medium, :hard, :expert]
+  expect all.map(puzzle => puzzle.score).is_sorted()
+  expect gather(1, Level.all, 2).puzzles.map(puzzle => puzzle.level()) == [:beginner]
+}
+
+test "it gives up when it stops finding new puzzles" {
+  // The second run's tries are the first one's, so each finds a puzzle that's already there.
+  var collection = gather(20, [:beginner], 3)
+  expect collection.add_level(:beginner, 1, 3, 10) fails RanOut { level: :beginner, found: 0 }
+}
