@@ -1,0 +1,33 @@
+import server/scenarios { run_command }
+
+fn with_tool(scene: fn()) { scenarios.run(main, autostart: false, scene) }
+
+fn levels_in(booklet: Str) -> List<Text> {
+  booklet.lines().filter(line => line.contains(", difficulty ")).map(line => "{line.cut(',').0}")
+}
+
+test "the options choose how many puzzles there are, and of which levels" with scenarios {
+  with_tool(() => {
+    result = run_command("--count 3 --from easy --to medium --seed 1")
+    expect result.exit_code == 0 and result.stderr == ""
+    expect levels_in(result.stdout) == ["Easy", "Easy", "Medium"]
+  })
+}
+
+test "a seed gives the same booklet again, and another gives a new one" with scenarios {
+  with_tool(() => {
+    first = run_command("-n 2 --to easy --seed 1")
+    expect run_command("-n 2 --to easy --seed 1") == first
+    expect run_command("-n 2 --to easy --seed 2").stdout.cut_text("PUZZLE 1").1
+      != first.stdout.cut_text("PUZZLE 1").1
+  })
+}
+
+test "a wrong option prints no booklet" with scenarios {
+  arguments =
+    each("-n 0", "-n ten", "--seed -1", "--from nightmare", "--from hard --to easy", "extra")
+  with_tool(() => {
+    result = run_command(arguments)
+    expect result.exit_code == 2 and result.stdout == "" and result.stderr.starts_with("mirrors: ")
+  })
+}
