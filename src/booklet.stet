@@ -3,30 +3,50 @@ import ./collection { Collection }
 import ./drawing
 import ./pages { Entry, Section }
 import ./puzzles { Puzzle }
+import ./wording { Stage }
+
+// The sections that follow the puzzles.
+type Back { hints: List<Section>, answers: Section }
 
 pub fn print(collection: Collection) -> Text {
   all = collection.puzzles
-  answers = Section.new("ANSWERS", entries(all, (_, puzzle) => [
-    drawing.answer(puzzle.side, puzzle.answer),
-  ]))
+  back = Back {
+    hints: Stage.all.map(stage => hint_section(all, stage)),
+    answers: answer_section(all),
+  }
 
   // The front refers to pages at the back, whose numbers depend on how long the front is. Its
   // length doesn't depend on those numbers, so a draft with the wrong ones measures it.
-  draft = puzzle_section(all, Placed { first_page: 1, section: answers })
-  front = puzzle_section(all, Placed { first_page: 1 + draft.page_count(), section: answers })
-  pages.print([front, answers])
+  draft = puzzle_section(all, back, 1)
+  front = puzzle_section(all, back, 1 + draft.page_count())
+  pages.print([front] + back.hints + [back.answers])
 }
 
-type Placed { first_page: Int, section: Section }
+// Says where a puzzle's hints and answer are, if the back begins on this page.
+fn Back.references(self, puzzle: Size, first_page: Int) -> Text {
+  var numbers = List<Text>(), page = first_page
+  for section in @hints {
+    numbers.push("{page + section.starts[puzzle]}")
+    page += section.page_count()
+  }
 
-fn Placed.page_of(self, puzzle: Size) -> Int { @first_page + @section.starts[puzzle] }
+  "Hints: pages {numbers.join(", ")}. Answer: page {page + @answers.starts[puzzle]}."
+}
 
-fn puzzle_section(all: [Puzzle], answers: Placed) -> Section {
+fn puzzle_section(all: [Puzzle], back: Back, back_page: Int) -> Section {
   Section.new("PUZZLES", entries(all, (at, puzzle) => {
-    about = "{puzzle.level().title}, difficulty {puzzle.score}. Find {puzzle.answer.mirror_count()} mirrors."
-    help = "Answer: page {answers.page_of(at)}."
-    [[about, help, ""] + drawing.with_clues(puzzle.side, puzzle.clues)]
+    mirrors = puzzle.answer.mirror_count()
+    about = "{puzzle.level().title}, difficulty {puzzle.score}. Find {mirrors} mirrors."
+    [[about, back.references(at, back_page), ""] + drawing.with_clues(puzzle.side, puzzle.clues)]
   }))
+}
+
+fn hint_section(all: [Puzzle], stage: Stage) -> Section {
+  Section.new(stage.title, entries(all, (_, puzzle) => wording.paragraphs(puzzle, stage)))
+}
+
+fn answer_section(all: [Puzzle]) -> Section {
+  Section.new("ANSWERS", entries(all, (_, puzzle) => [drawing.answer(puzzle.side, puzzle.answer)]))
 }
 
 fn entries(all: [Puzzle], paragraphs: fn(Size, Puzzle) -> List<pages.Paragraph>) -> List<Entry> {
