@@ -1,6 +1,7 @@
 // Puts a booklet together.
 import ./collection { Collection }
 import ./drawing
+import ./introduction
 import ./pages { Entry, Section }
 import ./puzzles { Puzzle }
 import ./wording { Stage }
@@ -8,7 +9,8 @@ import ./wording { Stage }
 // The sections that follow the puzzles.
 type Back { hints: List<Section>, answers: Section }
 
-pub fn print(collection: Collection) -> Text {
+// `recipe` is the command that prints the same booklet again.
+pub fn print(collection: Collection, recipe: Str) -> Text {
   all = collection.puzzles
   back = Back {
     hints: Stage.all.map(stage => hint_section(all, stage)),
@@ -17,9 +19,10 @@ pub fn print(collection: Collection) -> Text {
 
   // The front refers to pages at the back, whose numbers depend on how long the front is. Its
   // length doesn't depend on those numbers, so a draft with the wrong ones measures it.
-  draft = puzzle_section(all, back, 1)
-  front = puzzle_section(all, back, 1 + draft.page_count())
-  pages.print([front] + back.hints + [back.answers])
+  opening = introduction.sections(recipe)
+  front_pages =
+    opening.sum(section => section.page_count()) + puzzle_section(all, back, 1).page_count()
+  pages.print(opening + [puzzle_section(all, back, front_pages + 1)] + back.hints + [back.answers])
 }
 
 // Says where a puzzle's hints and answer are, if the back begins on this page.

@@ -31,7 +31,9 @@ fn main() -> u8 {
     )
   }
 
-  io.write_stdout(booklet.print(puzzles)) catch e {
+  recipe =
+    "mirrors -n {options.count} --from {options.from.name} --to {options.to.name} --seed {seed}"
+  io.write_stdout(booklet.print(puzzles, recipe)) catch e {
     return io.report(3, "mirrors: the booklet is incomplete: {e}")
   }
 

@@ -31,3 +31,11 @@ test "a wrong option prints no booklet" with scenarios {
     expect result.exit_code == 2 and result.stdout == "" and result.stderr.starts_with("mirrors: ")
   })
 }
+
+test "a booklet with a random seed says how to print it again" with scenarios {
+  with_tool(() => {
+    first = run_command("-n 1 --from easy")
+    recipe = first.stdout.lines().filter_map(line => line.strip_prefix("  mirrors "))
+    expect recipe.size == 1 and run_command(recipe[0]) == first
+  })
+}
