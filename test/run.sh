@@ -1,0 +1,31 @@
+#!/bin/sh
+# Runs the built program, $PROGRAM, for what a test can't show: large booklets, real cores and a
+# full disk.
+set -eu
+
+# A thousand puzzles come out in order, on pages that fit the paper.
+"$PROGRAM" -n 1000 --seed 1 > large.txt
+test "$(grep -c ', difficulty ' large.txt)" -eq 1000
+sed -n 's/.*, difficulty \([0-9]*\)\..*/\1/p' large.txt | sort -n -c
+awk 'BEGIN { RS = "\f" } gsub(/\n/, "\n") > 60 { exit 1 }' large.txt
+tr -d '\f' < large.txt | awk 'length > 72 { exit 1 }'
+
+# A seed gives the same booklet on one core as on all of them.
+if command -v taskset > /dev/null; then
+  core=$(taskset -cp $$ | sed 's/.*: //; s/[,-].*//')
+  "$PROGRAM" -n 50 --seed 2 > all-cores.txt
+  taskset -c "$core" "$PROGRAM" -n 50 --seed 2 | cmp - all-cores.txt
+fi
+
+# Asking for more puzzles than there are is an error, and prints no part of a booklet.
+code=0
+"$PROGRAM" -n 9223372036854775807 --seed 1 > too-many.txt 2> error.txt || code=$?
+test "$code" -eq 1
+test ! -s too-many.txt
+grep -q "couldn't find more than [0-9]* different beginner puzzles" error.txt
+
+if test -w /dev/full; then
+  code=0
+  "$PROGRAM" -n 1 > /dev/full 2> error.txt || code=$?
+  test "$code" -eq 3
+fi
