@@ -95,6 +95,10 @@ pub inline fn Ray.entering(grid: Squares, gate: Gate) -> Ray {
 
 // Returns the ray that leaves a mirror of this slant on this square.
 pub inline fn Ray.bounced(self, grid: Squares, square: Square, slant: Slant) -> Ray {
+  claim every other in 0..64 {
+    has(result.ahead, other) == (has(grid, other) and is_in_sight(other, square, result.heading))
+  } by bits
+
   heading = reflect(@heading, slant)
   line = if heading.is_horizontal() { row_of(square) } else { column_of(square) }
   Ray { heading, line, ahead: grid & line_mask(heading, line) & beyond(square, heading) }
@@ -104,7 +108,9 @@ pub inline fn Ray.bounced(self, grid: Squares, square: Square, slant: Slant) -> 
 pub inline fn Ray.first_of(self, squares: Squares) -> Square? {
   claim (result is none) == (@ahead & squares == 0)
   claim if result is some(first) {
-    has(@ahead & squares, first) and @before(first) & squares == 0
+    has(@ahead & squares, first) and every other in 0..64 {
+      if has(@ahead & squares, other) { not is_past(first, other, @heading) }
+    }
   }
 
   met = @ahead & squares
@@ -114,6 +120,10 @@ pub inline fn Ray.first_of(self, squares: Squares) -> Square? {
 
 // Returns the squares that the ray crosses on its way to this one.
 pub inline fn Ray.before(self, square: Square) -> Squares {
+  claim every other in 0..64 {
+    has(result, other) == (has(@ahead, other) and is_past(square, other, @heading))
+  } by bits
+
   @ahead & ~(only(square) | beyond(square, @heading))
 }
 
@@ -123,6 +133,21 @@ pub inline fn Ray.exit(self) -> Gate { Gate { edge: @heading, line: @line } }
 // Within the square's own row or column, these are the squares that come after it.
 inline fn beyond(square: Square, heading: Direction) -> Squares {
   if heading.is_ascending() { ~u64(1) <<% square } else { only(square) - 1 }
+}
+
+// Whether a beam along their line reaches `square` later than `other`.
+spec fn is_past(square: Int, other: Int, heading: Direction) -> Bool {
+  if heading is :east | :south { square > other } else { square < other }
+}
+
+// Whether `square` is straight ahead of `start`, by rows and columns and not by masks.
+spec fn is_in_sight(square: Int, start: Int, heading: Direction) -> Bool {
+  match heading {
+    :north => square % 8 == start % 8 and square / 8 < start / 8
+    :south => square % 8 == start % 8 and square / 8 > start / 8
+    :west => square / 8 == start / 8 and square % 8 < start % 8
+    :east => square / 8 == start / 8 and square % 8 > start % 8
+  }
 }
 
 // Lists the gates clockwise, from the top of the first column.
