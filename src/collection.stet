@@ -3,11 +3,17 @@ import parallel
 import random
 import ./levels { Level }
 import ./puzzles { Puzzle }
-import ./symmetry { Shape }
+import ./symmetry { Shape, Symmetry }
 
 // Puzzles that are rotations or reflections of each other have answers that are too, so it's enough
 // to keep the answers' shapes apart. That also catches one answer with two choices of beams.
 pub type Collection { pub readonly puzzles: List<Puzzle>, shapes: Set<Shape> }
+  // No puzzle is graded easier than one before it.
+  claim every i in 0..@puzzles.size, j in i..@puzzles.size {
+    @puzzles[i].score <= @puzzles[j].score
+  }
+  claim every puzzle in @puzzles { @shapes.has(shape_of(puzzle)) }
+  claim every i in 0..@puzzles.size, j in 0..i { shape_of(@puzzles[i]) != shape_of(@puzzles[j]) }
 
 pub type Count = Int where it >= 1
 
@@ -25,7 +31,9 @@ pub fn Collection.new() -> Collection { Collection { puzzles: [], shapes: Set() 
 
 // Adds the puzzle in order of score. Returns false if it, or an image of it, is already there.
 pub fn Collection.add(edit self, take puzzle: Puzzle) -> Bool {
-  shape = symmetry.shape_of(puzzle.side, puzzle.answer)
+  claim @puzzles.size == old @puzzles.size + Int(result)
+
+  shape = shape_of(puzzle)
   if @shapes.has(shape) { return false }
   @shapes.add(shape)
   at = @puzzles.partition_point(earlier => earlier.score <= puzzle.score)
@@ -33,13 +41,30 @@ pub fn Collection.add(edit self, take puzzle: Puzzle) -> Bool {
   true
 }
 
+fn shape_of(puzzle: Puzzle) -> Shape { symmetry.shape_of(puzzle.side, puzzle.answer) }
+
+// No answer in a collection is a rotation or a reflection of another.
+pub proof fn no_two_are_images(collection: Collection, i: Size, j: Size, how: Symmetry) {
+  require i < collection.puzzles.size, j < collection.puzzles.size, i != j
+
+  spec a = collection.puzzles[i]
+  spec b = collection.puzzles[j]
+  claim not (a.side == b.side and symmetry.turns_into(a.side, a.answer, b.answer, how))
+
+  symmetry.images_share_a_shape(a.side, a.answer, b.answer, how)
+}
+
 // Shares the count evenly among the levels. The easier ones get any that are left over.
 pub fn gather(count: Count, wanted: [Level], seed: u64) -> Collection {
   require wanted.size > 0
+  claim if succeeds { result.puzzles.size == count }
 
   var collection = Collection.new()
   for at, level in wanted {
-    share = count / wanted.size + Int(at < count % wanted.size)
+    invariant collection.puzzles.size <= count
+    invariant at < wanted.size or collection.puzzles.size == count
+
+    share = (count - collection.puzzles.size).ceil_div(wanted.size - at)
     collection.add_level(level, share, seed, max_fruitless_tries)
   }
 
@@ -47,6 +72,9 @@ pub fn gather(count: Count, wanted: [Level], seed: u64) -> Collection {
 }
 
 fn Collection.add_level(edit self, level: Level, count: Int, seed: u64, patience: Size) {
+  require count >= 0
+  claim if succeeds { @puzzles.size == old @puzzles.size + count }
+
   var found = 0, tries = 0, fruitless = 0
   while found < count {
     for candidate in take try_batch(level, seed, tries) {

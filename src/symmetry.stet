@@ -1,4 +1,7 @@
 // The eight rotations and reflections of a grid.
+part proofs/symmetry
+
+import lemmas
 import ./grid { Layout, Side, Squares }
 
 // The flips are made first. A quarter turn is one flip and a transpose, and a half turn is two
@@ -25,7 +28,7 @@ fn lesser(a: Layout, b: Layout) -> Layout {
   if a.rising < b.rising or (a.rising == b.rising and a.falling < b.falling) { a } else { b }
 }
 
-pub fn image(side: Side, layout: Layout, symmetry: Symmetry) -> Layout {
+fn image(side: Side, layout: Layout, symmetry: Symmetry) -> Layout {
   rising = moved(side, layout.rising, symmetry)
   falling = moved(side, layout.falling, symmetry)
 
@@ -35,6 +38,15 @@ pub fn image(side: Side, layout: Layout, symmetry: Symmetry) -> Layout {
 }
 
 fn moved(side: Side, squares: Squares, symmetry: Symmetry) -> Squares {
+  claim every square in 0..64 {
+    has(result, square)
+      == (square / 8 < side and square % 8 < side and has(squares, origin(side, square, symmetry)))
+  } by {
+    cases symmetry.flips_rows
+    cases symmetry.flips_columns
+    cases side
+  }
+
   var bits = squares & grid.all_squares(side)
   if symmetry.flips_rows { bits = flip_rows(side, bits) }
   if symmetry.flips_columns { bits = flip_columns(side, bits) }
@@ -42,14 +54,30 @@ fn moved(side: Side, squares: Squares, symmetry: Symmetry) -> Squares {
 }
 
 // Each row is a byte. A small grid ends up at the far end of the word, and is shifted back.
-fn flip_rows(side: Side, squares: Squares) -> Squares { squares.swap_bytes() >> (8 * (8 - side)) }
+fn flip_rows(side: Side, squares: Squares) -> Squares {
+  claim every square in 0..64 {
+    has(result, square) == has(squares, 8 * (side - 1 - square / 8) + square % 8)
+  } by bits
+
+  squares.swap_bytes() >> (8 * (8 - side))
+}
 
 fn flip_columns(side: Side, squares: Squares) -> Squares {
+  proved require squares & ~grid.all_squares(side) == 0
+  claim every square in 0..64 {
+    has(result, square)
+      == (square % 8 < side and has(squares, 8 * (square / 8) + side - 1 - square % 8))
+  } by bits
+
   squares.reverse_bits().swap_bytes() >> (8 - side)
 }
 
 // Swaps single squares across the diagonal, then 2 by 2 blocks, and then 4 by 4 blocks.
 fn transpose(squares: Squares) -> Squares {
+  claim every square in 0..64 {
+    has(result, square) == has(squares, 8 * (square % 8) + square / 8)
+  } by bits
+
   pairs = swap_bits(squares, 0x00aa_00aa_00aa_00aa, 7)
   swap_bits(swap_bits(pairs, 0x0000_cccc_0000_cccc, 14), 0x0000_0000_f0f0_f0f0, 28)
 }
@@ -60,4 +88,45 @@ inline fn swap_bits(bits: u64, mask: u64, distance: Int) -> u64 {
 
   changed = (bits ^ (bits >> distance)) & mask
   bits ^ changed ^ (changed <<% distance)
+}
+
+// Whether the symmetry turns one layout into the other, judged a square at a time. Each flip
+// changes a mirror's slant.
+pub spec fn turns_into(side: Side, from: Layout, to: Layout, symmetry: Symmetry) -> Bool {
+  if symmetry.flips_rows == symmetry.flips_columns {
+    moves_to(side, from.rising, to.rising, symmetry)
+      and moves_to(side, from.falling, to.falling, symmetry)
+  } else {
+    moves_to(side, from.rising, to.falling, symmetry)
+      and moves_to(side, from.falling, to.rising, symmetry)
+  }
+}
+
+spec fn moves_to(side: Side, from: Squares, to: Squares, symmetry: Symmetry) -> Bool {
+  every square in 0..64 {
+    if square / 8 < side and square % 8 < side {
+      has(to, square) == has(from, origin(side, square, symmetry))
+    }
+  }
+}
+
+// Returns the square that the symmetry moves to this one.
+spec fn origin(side: Side, square: Int, symmetry: Symmetry) -> Int {
+  row = if symmetry.transposes { square % 8 } else { square / 8 }
+  column = if symmetry.transposes { square / 8 } else { square % 8 }
+  8 * (if symmetry.flips_rows { side - 1 - row } else { row })
+    + (if symmetry.flips_columns { side - 1 - column } else { column })
+}
+
+spec fn has(squares: Squares, square: Int) -> Bool {
+  0 <= square < 64 and (squares >> square) & 1 == 1
+}
+
+pub proof fn images_share_a_shape(side: Side, from: Layout, to: Layout, symmetry: Symmetry) {
+  claim if turns_into(side, from, to, symmetry) { shape_of(side, from) == shape_of(side, to) }
+
+  if turns_into(side, from, to, symmetry) {
+    flips_match(side, from, to, symmetry, false)
+    flips_match(side, from, to, symmetry, true)
+  }
 }
