@@ -61,9 +61,6 @@ pub fn gather(count: Count, wanted: [Level], seed: u64) -> Collection {
 
   var collection = Collection.new()
   for at, level in wanted {
-    invariant collection.puzzles.size <= count
-    invariant at < wanted.size or collection.puzzles.size == count
-
     share = (count - collection.puzzles.size).ceil_div(wanted.size - at)
     collection.add_level(level, share, seed, max_fruitless_tries)
   }

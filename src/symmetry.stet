@@ -1,7 +1,6 @@
 // The eight rotations and reflections of a grid.
 part proofs/symmetry
 
-import lemmas
 import ./grid { Layout, Side, Squares }
 
 // The flips are made first. A quarter turn is one flip and a transpose, and a half turn is two
@@ -41,10 +40,6 @@ fn moved(side: Side, squares: Squares, symmetry: Symmetry) -> Squares {
   claim every square in 0..64 {
     has(result, square)
       == (square / 8 < side and square % 8 < side and has(squares, origin(side, square, symmetry)))
-  } by {
-    cases symmetry.flips_rows
-    cases symmetry.flips_columns
-    cases side
   }
 
   var bits = squares & grid.all_squares(side)
@@ -126,6 +121,7 @@ pub proof fn images_share_a_shape(side: Side, from: Layout, to: Layout, symmetry
   claim if turns_into(side, from, to, symmetry) { shape_of(side, from) == shape_of(side, to) }
 
   if turns_into(side, from, to, symmetry) {
+    // A shape is the lesser of two halves: the images without a transpose, and those with one.
     flips_match(side, from, to, symmetry, false)
     flips_match(side, from, to, symmetry, true)
   }

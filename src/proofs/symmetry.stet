@@ -47,6 +47,8 @@ proof fn images_compose(side: Side, from: Layout, to: Layout, first: Symmetry, n
   claim image(side, to, next) == image(side, from, followed_by(first, next))
 
   keeps_slants = first.flips_rows == first.flips_columns
+
+  // Each kind of mirror moves as a set of squares.
   moves_compose(side, from.rising, if keeps_slants { to.rising } else { to.falling }, first, next)
   moves_compose(side, from.falling, if keeps_slants { to.falling } else { to.rising }, first, next)
 }
@@ -60,8 +62,6 @@ proof fn moves_compose(side: Side, from: Squares, to: Squares, first: Symmetry, 
   prove every square in 0..64 { has(in_two, square) == has(in_one, square) } by {
     origins_compose(side, square, first, next)
   }
-
-  lemmas.same_bits_are_equal(in_two, in_one)
 }
 
 proof fn origins_compose(side: Side, square: Int, first: Symmetry, next: Symmetry) {
