@@ -18,3 +18,18 @@
    are on separate pages.
 6. The booklet is all that a solver needs: it explains the rules, nothing runs off a page, and its
    page references are right.
+
+## Other rules
+- A puzzle's difficulty is the total effort of its hints. A hint costs 1, 5 or 15 by its method, and
+  1 for each mirror that's pencilled in while listing routes, dead ends included. Medium starts at
+  30, and src/levels.stet has the other bands. Neighboring puzzles can have the same number.
+- A hint lists at most 4 routes for a beam, and finding them takes at most 30 pencilled mirrors.
+  Easier levels allow fewer.
+- Two puzzles count as the same if their answers are rotations or reflections of each other, even if
+  they show different beams.
+- If the count doesn't divide evenly, the easier levels get the extra puzzles. So a count below the
+  number of levels leaves out the hardest ones.
+- Booklets with the same seed share puzzles, even if their other options differ. Booklets with
+  different seeds aren't compared, and may now and then share a small one.
+- The command gives up after more than 10,000 tries in a row that find no new puzzle, and then prints
+  no booklet.
