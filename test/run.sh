@@ -10,6 +10,12 @@ sed -n 's/.*, difficulty \([0-9]*\)\..*/\1/p' large.txt | sort -n -c
 awk 'BEGIN { RS = "\f" } gsub(/\n/, "\n") > 60 { exit 1 }' large.txt
 tr -d '\f' < large.txt | awk 'length > 72 { exit 1 }'
 
+# A seed that's printed in an old booklet still gives that booklet, byte for byte.
+test "$(cksum < large.txt)" = "1559689664 2788019"
+test "$("$PROGRAM" -n 5000 --seed 2 | cksum)" = "3936144120 13926943"
+test "$("$PROGRAM" -n 15000 --to beginner --seed 3 | cksum)" = "2559928535 19670427"
+test "$("$PROGRAM" -n 7 --from medium --seed 18446744073709551615 | cksum)" = "3196320648 27626"
+
 # A seed gives the same booklet on one core as on all of them.
 if command -v taskset > /dev/null; then
   core=$(taskset -cp $$ | sed 's/.*: //; s/[,-].*//')
@@ -22,7 +28,7 @@ code=0
 "$PROGRAM" -n 9223372036854775807 --seed 1 > too-many.txt 2> error.txt || code=$?
 test "$code" -eq 1
 test ! -s too-many.txt
-grep -q "couldn't find more than [0-9]* different beginner puzzles" error.txt
+grep -q "couldn't find more than 15864 different beginner puzzles" error.txt
 
 if test -w /dev/full; then
   code=0
