@@ -28,7 +28,7 @@ pub data Gate { edge: Direction, line: Line }
 pub data Ray { heading: Direction, line: Line, ahead: Squares }
 
 const first_row: Squares = 0xff
-const first_column: Squares = 0x0101_0101_0101_0101
+pub const first_column: Squares = 0x0101_0101_0101_0101
 
 pub inline fn square_at(row: Line, column: Line) -> Square { 8 * row + column }
 pub inline fn row_of(square: Square) -> Line { square >> 3 }

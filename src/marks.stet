@@ -13,6 +13,16 @@ pub inline fn Marks.with_mirror(self, square: Square, slant: Slant) -> Marks {
   Marks { layout: @layout.with_mirror(square, slant), settled: @settled | grid.only(square) }
 }
 
+// Adds a route's squares to the marks. `rising` says which of its mirrors lean that way.
+pub inline fn Marks.with_route(self, path: Squares, mirrors: Squares, rising: Squares) -> Marks {
+  layout = Layout {
+    rising: @layout.rising | (mirrors & rising),
+    falling: @layout.falling | (mirrors & ~rising),
+  }
+
+  Marks { layout, settled: @settled | path }
+}
+
 // Whether a layout has just what the marks say on every settled square.
 spec fn Marks.allows(self, layout: Layout) -> Bool {
   layout.rising & @settled == @layout.rising and layout.falling & @settled == @layout.falling
