@@ -25,9 +25,9 @@ pub fn trace(side: Side, layout: Layout, entry: Gate) -> Clue {
 // Returns one clue for each beam, in clockwise order of their first ends.
 pub fn all_clues(side: Side, layout: Layout) -> List<Clue> {
   var clues = List<Clue>()
-  for gate in grid.gates(side) {
+  grid.for_each_gate(side, gate => {
     if not clues.any(clue => clue.exit == gate) { clues.push(trace(side, layout, gate)) }
-  }
+  })
 
   clues
 }

@@ -131,7 +131,7 @@ pub inline fn Ray.before(self, square: Square) -> Squares {
 pub inline fn Ray.exit(self) -> Gate { Gate { edge: @heading, line: @line } }
 
 // Within the square's own row or column, these are the squares that come after it.
-inline fn beyond(square: Square, heading: Direction) -> Squares {
+pub inline fn beyond(square: Square, heading: Direction) -> Squares {
   if heading.is_ascending() { ~u64(1) <<% square } else { only(square) - 1 }
 }
 
@@ -150,14 +150,11 @@ spec fn is_in_sight(square: Int, start: Int, heading: Direction) -> Bool {
   }
 }
 
-// Lists the gates clockwise, from the top of the first column.
-pub fn gates(side: Side) -> List<Gate> {
-  var all = List<Gate>()
+// Visits the gates clockwise, from the top of the first column.
+pub inline fn for_each_gate(side: Side, visit: fn(Gate)) {
   for edge in Direction.all {
     for step in 0..side {
-      all.push(Gate { edge, line: if edge is :north | :east { step } else { side - 1 - step } })
+      visit(Gate { edge, line: if edge is :north | :east { step } else { side - 1 - step } })
     }
   }
-
-  all
 }
