@@ -27,6 +27,8 @@ pub data Gate { edge: Direction, line: Line }
 // A beam between two bounces. `ahead` has the squares between it and the border.
 pub data Ray { heading: Direction, line: Line, ahead: Squares }
 
+pub const every_square = ~u64(0)
+
 const first_row: Squares = 0xff
 pub const first_column: Squares = 0x0101_0101_0101_0101
 
@@ -35,6 +37,9 @@ pub inline fn row_of(square: Square) -> Line { square >> 3 }
 pub inline fn column_of(square: Square) -> Line { square & 7 }
 pub inline fn only(square: Square) -> Squares { u64(1) << square }
 pub inline fn has(squares: Squares, square: Square) -> Bool { (squares >> square) & 1 == 1 }
+
+// Returns every square or none, to choose between values without a branch.
+pub inline fn mask_if(condition: Bool) -> Squares { 0 -% u64(Int(condition)) }
 
 pub inline fn all_squares(side: Side) -> Squares {
   claim every square in 0..64 {

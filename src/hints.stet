@@ -14,8 +14,16 @@ pub table Method | effort: Size {
   two_beams      | 15  // They agree once those that would block another beam are crossed out.
 }
 
+// The most routes that any level lists for one beam.
+pub const most_routes = 4
+
+pub type RouteCount = Int where 1 <= it <= most_routes
+
+// Every hint needs room for one trial, since a beam with one bounce may take that.
+pub type Effort = Int where it >= 1
+
 // The most that one hint may ask of a solver. The numbers are for each beam that it names.
-pub data Limits { hardest: Method, max_routes: Size, max_trials: Size }
+pub data Limits { hardest: Method, max_routes: RouteCount, max_trials: Effort }
 
 // A beam, by its place among the clues, and all of the routes that it has left.
 pub data Choices { beam: Size, routes: Routes }

@@ -52,6 +52,6 @@ pub fn Marks.clashes_with(self, other: Marks) -> Bool {
   @settled & other.settled & @differences(other) != 0
 }
 
-inline fn Marks.differences(self, other: Marks) -> Squares {
+pub inline fn Marks.differences(self, other: Marks) -> Squares {
   (@layout.rising ^ other.layout.rising) | (@layout.falling ^ other.layout.falling)
 }

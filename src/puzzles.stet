@@ -1,10 +1,13 @@
 // Sets one puzzle.
+import arrays
 import random { Rng }
 import ./beams { Clue }
+import ./boards { Beam, Beams, Board }
 import ./grid { Layout, Side, Slant }
 import ./hints { Hint }
 import ./levels { Level }
 import ./search
+import ./solving { Solver }
 
 pub type Puzzle {
   pub readonly side: Side,
@@ -32,42 +35,56 @@ pub fn Puzzle.level(self) -> Level { Level.of_score(@score) }
 
 // Makes one try at a puzzle of this level. About half of all tries come out too easy or too hard.
 pub fn try_to_set(level: Level, edit rng: Rng) -> Puzzle? {
-  layout = try grow_layout(level, edit rng)
-  var clues = beams.all_clues(level.side, layout)
-  if level.hides_beams() { hide_spare_beams(level, edit clues, edit rng) }
+  var solver = Solver.new()
+  board = Board.new(level.side, try grow_layout(level, edit solver, edit rng))
+  shown = if level.hides_beams() {
+    needed_beams(level, board, edit solver, edit rng)
+  } else {
+    board.all_beams()
+  }
 
-  puzzle = try Puzzle.from_clues(level.side, clues, level)
+  puzzle = try Puzzle.from_clues(level.side, board.clues_of(shown), level)
   uses_hardest = puzzle.hints.any(hint => hint.method() == level.limits().hardest)
   if uses_hardest and puzzle.level() == level { puzzle } else { none }
 }
 
 // Adds mirrors one at a time, and keeps those that leave the layout solvable. On the largest grid,
 // fewer than one in a hundred layouts that are scattered all at once can be solved by hand.
-fn grow_layout(level: Level, edit rng: Rng) -> Layout? {
+simd fn grow_layout(level: Level, edit solver: Solver, edit rng: Rng) -> Layout? {
   side = level.side
   wanted = rng.between(level.min_mirrors, level.max_mirrors)
-  var squares = List.filled_by(side * side, i => grid.square_at(i / side, i % side))
-  rng.shuffle(edit squares)
-
-  var layout = Layout {}
-  for square in squares {
-    larger = layout.with_mirror(square, Slant.all[rng.below(2)])
-    if is_solvable(level, beams.all_clues(side, larger)) { layout = larger }
-    if layout.mirror_count() == wanted { break }
+  var squares = [u8(0); 64]
+  for row in 0..side {
+    for column in 0..side {
+      squares[row * side + column] = u8(grid.square_at(row, column))
+    }
   }
 
-  if layout.mirror_count() >= level.min_mirrors { layout } else { none }
-}
+  rng.shuffle(edit squares[..side * side])
 
-fn hide_spare_beams(level: Level, edit clues: List<Clue>, edit rng: Rng) {
-  var candidates = copy clues
-  rng.shuffle(edit candidates)
-  for candidate in candidates {
-    others = clues.filter(clue => clue != candidate)
-    if is_solvable(level, others) { clues = others }
+  limits = level.limits()
+  var board = Board.new(side, Layout {}), placed = 0
+  for at, square in squares[..side * side] {
+    if placed == wanted or placed + side * side - at < level.min_mirrors { break }
+    is_kept = board.try_mirror(square, Slant.all[rng.below(2)], larger => {
+      solver.can_solve(larger, larger.all_beams(), limits)
+    })
+
+    placed += Int(is_kept)
   }
+
+  if placed >= level.min_mirrors { board.layout } else { none }
 }
 
-fn is_solvable(level: Level, clues: [Clue]) -> Bool {
-  hints.solve(level.side, clues, level.limits()) is not none
+// Leaves out each beam that a solver can do without, in a random order.
+fn needed_beams(level: Level, board: Board, edit solver: Solver, edit rng: Rng) -> Beams {
+  var order: [Beam; boards.most_beams] = arrays.filled_by(beam => beam)
+  rng.shuffle(edit order[..2 * board.side])
+  var shown = board.all_beams()
+  for beam in order[..2 * board.side] {
+    others = shown & ~boards.only(beam)
+    if solver.can_solve(board, others, level.limits()) { shown = others }
+  }
+
+  shown
 }

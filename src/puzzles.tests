@@ -1,4 +1,5 @@
 import ./plain
+import ./plain_setter
 
 fn first_set(level: Level, seed: u64) -> Puzzle {
   var rng = random.new(seed)
@@ -39,4 +40,19 @@ test "the hardest levels leave beams out" {
 
 test "clues that can't be solved make no puzzle" {
   expect Puzzle.from_clues(3, beams.all_clues(3, Layout {})[..2], :expert) is none
+}
+
+fn compare_try(level: Level, seed: u64) {
+  var rng = random.new(seed), same_rng = random.new(seed)
+  expect try_to_set(level, edit rng) == plain_setter.try_to_set(level, edit same_rng)
+}
+
+test "a try gives what the plain way does" (level: Level, seed: u64) {
+  set_time_limit(120s)
+  compare_try(level, seed)
+}
+
+test "so do twenty tries at each level" {
+  set_time_limit(120s)
+  compare_try(each(Level.all), u64(each(0..20)))
 }

@@ -6,13 +6,11 @@
 // Every grid is treated as 8 by 8. The marks of a smaller one must have the squares outside it
 // settled as empty, which changes no route and no count.
 import ./beams { Clue }
-import ./grid { Direction, Gate, Layout, Line, Square, Squares, first_column }
+import ./grid {
+  Direction, Gate, Layout, Line, Square, Squares, every_square, first_column, mask_if,
+}
+import ./hints { RouteCount, most_routes }
 import ./marks { Marks }
-
-// The most routes that any level lists for one beam.
-pub const most_routes = 4
-
-pub type RouteCount = Int where 1 <= it <= most_routes
 
 // The most that a beam may have, if it's to be listed.
 pub data Budget { routes: RouteCount, trials: Int }
@@ -37,8 +35,6 @@ data Entrance { leg: Leg, lower: Squares, stride: Stride }
 
 type Stride = Int where 1 <= it <= 8
 
-const every_square = ~u64(0)
-
 const entrances: List<Entrance> = List.filled_by(32, at => {
   edge = Direction.all[at / 8]
   line = at % 8
@@ -55,7 +51,6 @@ inline fn entrance_at(gate: Gate) -> Entrance { entrances[8 * Int(gate.edge) + g
 
 inline fn rows_above(row: Line) -> Squares { grid.only(8 * row) - 1 }
 inline fn columns_before(column: Line) -> Squares { (grid.only(column) - 1) * first_column }
-inline fn mask_if(condition: Bool) -> u64 { 0 -% u64(Int(condition)) }
 inline fn lowest(squares: Squares) -> Squares { squares & (0 -% squares) }
 
 // Returns the squares that the leg can get to, up to and including the first mirror.
