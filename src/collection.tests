@@ -1,9 +1,9 @@
-import ./beams
 import ./grid { Layout }
 import ./plain
+import ./samples
 
 fn puzzle_of(answer: Layout) -> Puzzle {
-  Puzzle.from_clues(4, beams.all_clues(4, answer), :expert) else panic("this one can be solved")
+  samples.puzzle(4, answer, :expert) else panic("this one can be solved")
 }
 
 test "a puzzle is refused in any rotation or reflection, or with other beams" {
@@ -12,8 +12,7 @@ test "a puzzle is refused in any rotation or reflection, or with other beams" {
   expect collection.add(puzzle_of(answer))
   for image in plain.images(4, answer) { expect not collection.add(puzzle_of(image)) }
 
-  fewer_beams =
-    Puzzle.from_clues(4, beams.all_clues(4, answer)[1..], :expert) else panic("solvable")
+  fewer_beams = samples.puzzle(4, answer, :expert, hidden: [0]) else panic("solvable")
   expect not collection.add(fewer_beams)
   expect collection.add(puzzle_of(plain.layout(`\... ..\. ./.. ....`)))
   expect collection.puzzles.size == 2

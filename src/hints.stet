@@ -1,6 +1,7 @@
 // Solves a puzzle by steps that a person can take, and keeps each step as a hint.
 //
 // Nothing here is given the answer, so a hint can only come from the clues and the earlier hints.
+// planning.stet only chooses which beams to look at.
 import ./beams { Clue }
 import ./grid { Side }
 import ./marks { Marks }
@@ -45,66 +46,47 @@ pub fn Choices.has_room_beside(self, route: Marks) -> Bool {
   @routes.all.any(own => not own.clashes_with(route))
 }
 
-// Returns hints that settle every square, or none if the limits don't allow that.
-pub fn solve(side: Side, clues: [Clue], limits: Limits) -> List<Hint>? {
+// The beams that a hint is about, by their places among the clues.
+pub data Step { beam: Size, other: Size? }
+
+// Works out what each step shows. Returns none unless every step is within the limits and settles
+// something new, and together they settle every square.
+pub fn work_out(side: Side, clues: [Clue], steps: [Step], limits: Limits) -> List<Hint>? {
   var hints = List<Hint>(), marks = Marks {}
-  while marks.settled != grid.all_squares(side) {
-    hint = try best_hint(short_lists(side, clues, marks, limits), marks, limits.hardest)
+  for step in steps {
+    choices = try choices_of(side, clues, step.beam, marks, limits)
+    other = if step.other is some(beam) {
+      try choices_of(side, clues, beam, marks, limits)
+    } else {
+      none
+    }
+
+    hint = Hint { choices, other, before: marks, after: try agreed(choices, other) }
+    if hint.after == marks or Int(hint.method()) > Int(limits.hardest) { return none }
     marks = hint.after
     hints.push(hint)
   }
 
-  hints
+  if marks.settled == grid.all_squares(side) { hints } else { none }
 }
 
-// Returns the choices of each unfinished beam whose routes are few enough to list.
-fn short_lists(side: Side, clues: [Clue], marks: Marks, limits: Limits) -> List<Choices> {
-  var lists = List<Choices>()
-  for beam, clue in clues {
-    found = routes.find(side, clue, marks, limits.max_trials) else continue
-    is_finished = found.all.size == 1 and found.all[0] == marks
-    if found.all.size <= limits.max_routes and not is_finished {
-      lists.push(Choices { beam, routes: found })
-    }
-  }
-
-  lists
+inline fn choices_of(
+  side: Side,
+  clues: [Clue],
+  beam: Size,
+  marks: Marks,
+  limits: Limits,
+) -> Choices? {
+  found = try routes.find(side, clues[beam], marks, limits.max_trials)
+  if found.all.size <= limits.max_routes { Choices { beam, routes: found } } else { none }
 }
 
-fn best_hint(lists: [Choices], before: Marks, hardest: Method) -> Hint? {
-  var best: Hint? = none
-  for choices in lists {
-    if agreed(choices, _ => true) is some(after) and after != before {
-      keep_better(edit best, Hint { choices, other: none, before, after }, hardest)
-    } else if hardest is :two_beams {
-      for other in lists {
-        if agreed(choices, route => other.has_room_beside(route)) is some(after)
-            and after != before {
-          keep_better(edit best, Hint { choices, other, before, after }, hardest)
-        }
-      }
-    }
-  }
-
-  best
-}
-
-// Returns what all of the beam's possible routes have in common, or none if it has no such route.
-inline fn agreed(choices: Choices, is_possible: fn(Marks) -> Bool) -> Marks? {
+// Returns what the routes that leave the other beam room have in common, or none if none does.
+inline fn agreed(choices: Choices, other: Choices?) -> Marks? {
   var shared: Marks? = none
   for route in choices.routes.all {
-    if is_possible(route) { shared = route.shared_with(shared else route) }
+    if other?.has_room_beside(route) else true { shared = route.shared_with(shared else route) }
   }
 
   shared
 }
-
-// The better hint takes less effort for each square that it settles. Going by effort alone would
-// give long runs of hints that each settle one square.
-fn keep_better(edit best: Hint?, take hint: Hint, hardest: Method) {
-  if Int(hint.method()) > Int(hardest) { return }
-  if best is some(rival) and rival.effort() * hint.gain() <= hint.effort() * rival.gain() { return }
-  best = hint
-}
-
-fn Hint.gain(self) -> Int { (@after.settled & ~@before.settled).count_ones() }

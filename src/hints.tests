@@ -1,7 +1,17 @@
+import ./boards { Beams, Board }
 import ./grid { Layout }
 import ./plain
+import ./solving { Solver }
 
 const generous = Limits { hardest: :two_beams, max_routes: 4, max_trials: 40 }
+
+fn solve(side: Side, answer: Layout, limits: Limits, hidden: Beams = 0) -> List<Hint>? {
+  var solver = Solver.new()
+  board = Board.new(side, answer)
+  shown = board.all_beams() & ~hidden
+  plan = try solver.plan(board, shown, limits)
+  work_out(side, board.clues_of(shown), plan.steps, limits) else panic("a plan should work out")
+}
 
 // Works out what the beams that a hint names allow, given the marks before it.
 fn cases_left(side: Side, clues: [Clue], hint: Hint) -> List<(Layout, u64)> {
@@ -15,10 +25,10 @@ fn cases_left(side: Side, clues: [Clue], hint: Hint) -> List<(Layout, u64)> {
 // Checks that each hint holds in every case that's left, and returns the methods that were used.
 fn check_hints(side: Side, answer: Layout) -> List<Method> {
   clues = beams.all_clues(side, answer)
-  hints = solve(side, clues, generous) else return []
+  hints = solve(side, answer, generous) else return []
   var marks = Marks {}
   for hint in hints {
-    expect hint.before == marks and hint.gain() > 0
+    expect hint.before == marks and hint.after.settled & ~marks.settled != 0
     marks = hint.after
     for (layout, known) in cases_left(side, clues, hint) {
       expect known & marks.settled == marks.settled
@@ -50,8 +60,8 @@ test "every method gets used, and checked" {
 }
 
 test "no hint asks for more than the limits allow" (seed: u64, hardest: Method) {
-  clues = beams.all_clues(5, plain.random_layout(5, seed))
-  hints = solve(5, clues, Limits { hardest, max_routes: 2, max_trials: 8 }) else return
+  answer = plain.random_layout(5, seed)
+  hints = solve(5, answer, Limits { hardest, max_routes: 2, max_trials: 8 }) else return
   for hint in hints {
     expect Int(hint.method()) <= Int(hardest)
     for choices in [hint.choices, hint.other else hint.choices] {
@@ -62,11 +72,24 @@ test "no hint asks for more than the limits allow" (seed: u64, hardest: Method) 
 
 test "clues with several answers can't be solved" {
   // Each beam meets one corner of this diamond, so without its beam a corner could be anything.
-  clues = beams.all_clues(2, plain.layout(`/\ \/`))
-  expect solve(2, clues[..3], generous) is none
+  expect solve(2, plain.layout(`/\ \/`), generous, hidden: boards.only(3)) is none
 }
 
 test "clues that contradict each other can't be solved" {
   crossed = beams.all_clues(2, Layout {})[..1] + beams.all_clues(2, plain.layout(`/. ..`))[..1]
-  expect solve(2, crossed, generous) is none
+  steps = each([0, 1], [1, 0]).map(beam => Step { beam, other: none })
+  expect work_out(2, crossed, steps, generous) is none
+}
+
+test "steps that stop short, settle nothing or ask too much are refused" {
+  // The first three beams go down the columns of an empty grid.
+  clues = beams.all_clues(3, Layout {})
+  steps = [0, 1, 2].map(beam => Step { beam, other: none })
+  expect work_out(3, clues, steps, generous)?.size == 3
+  expect work_out(3, clues, steps[..2], generous) is none
+  expect work_out(3, clues, steps[..1] + steps, generous) is none
+
+  compared = steps[..2] + [Step { beam: 2, other: 3 }]
+  expect work_out(3, clues, compared, generous)?.size == 3
+  expect work_out(3, clues, compared, Limits { ..generous, hardest: :shared_squares }) is none
 }

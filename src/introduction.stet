@@ -1,8 +1,9 @@
 // The pages that explain the puzzles. They're all the help that a solver has, so they use short
 // sentences and everyday words.
-import ./beams
+import ./boards { Board }
 import ./drawing
 import ./grid { Layout }
+import ./levels { Level }
 import ./pages { Entry, Section }
 import ./puzzles { Puzzle }
 import ./wording
@@ -43,7 +44,8 @@ fn rules() -> Entry {
 // Its grid is smaller than any level's, so it can't give away one of the booklet's puzzles.
 fn example_puzzle() -> Puzzle {
   answer = Layout { falling: grid.only(grid.square_at(0, 1)) | grid.only(grid.square_at(2, 1)) }
-  Puzzle.from_clues(3, beams.all_clues(3, answer), :beginner)
+  board = Board.new(3, answer)
+  Puzzle.of(board, board.all_beams(), Level.beginner.limits())
     else panic("the example can be solved")
 }
 

@@ -4,10 +4,10 @@ import random { Rng }
 import ./beams { Clue }
 import ./boards { Beam, Beams, Board }
 import ./grid { Layout, Side, Slant }
-import ./hints { Hint }
+import ./hints { Hint, Limits }
 import ./levels { Level }
 import ./search
-import ./solving { Solver }
+import ./solving { Plan, Solver }
 
 pub type Puzzle {
   pub readonly side: Side,
@@ -19,15 +19,22 @@ pub type Puzzle {
   // The exhaustive search has found this answer, and no other.
   claim search.find_answers(@side, @clues) == :one(@answer)
 
-// Returns none if the clues can't be solved within the level's limits. The answer comes from the
-// clues alone, and by two methods that have to agree.
-pub fn Puzzle.from_clues(side: Side, take clues: List<Clue>, level: Level) -> Puzzle? {
-  steps = try hints.solve(side, clues, level.limits())
+// Makes the puzzle that shows these beams, or returns none if it can't be solved within the limits.
+pub fn Puzzle.of(board: Board, shown: Beams, limits: Limits) -> Puzzle? {
+  var solver = Solver.new()
+  Puzzle.from_plan(board.side, board.clues_of(shown), try solver.plan(board, shown, limits), limits)
+}
+
+// The answer comes from the clues alone, and by two methods that have to agree.
+fn Puzzle.from_plan(side: Side, take clues: List<Clue>, plan: Plan, limits: Limits) -> Puzzle {
+  steps =
+    hints.work_out(side, clues, plan.steps, limits) else panic("the plan doesn't solve the clues")
   :one(answer) = search.find_answers(side, clues)
     else panic("the hints solved clues that don't have exactly one answer")
   if steps.last()?.after.layout != answer { panic("the hints led to a wrong answer") }
 
   score = steps.sum(hint => hint.effort())
+  if score != plan.score { panic("the hints take another effort than was planned") }
   Puzzle { side, clues, answer, hints: steps, score }
 }
 
@@ -43,9 +50,9 @@ pub fn try_to_set(level: Level, edit rng: Rng) -> Puzzle? {
     board.all_beams()
   }
 
-  puzzle = try Puzzle.from_clues(level.side, board.clues_of(shown), level)
-  uses_hardest = puzzle.hints.any(hint => hint.method() == level.limits().hardest)
-  if uses_hardest and puzzle.level() == level { puzzle } else { none }
+  plan = try solver.plan(board, shown, level.limits())
+  if plan.hardest != level.limits().hardest or Level.of_score(plan.score) != level { return none }
+  Puzzle.from_plan(level.side, board.clues_of(shown), plan, level.limits())
 }
 
 // Adds mirrors one at a time, and keeps those that leave the layout solvable. On the largest grid,

@@ -1,5 +1,6 @@
 import ./plain
-import ./plain_setter
+import ./plain_setter { Setting }
+import ./samples
 
 fn first_set(level: Level, seed: u64) -> Puzzle {
   var rng = random.new(seed)
@@ -39,12 +40,19 @@ test "the hardest levels leave beams out" {
 }
 
 test "clues that can't be solved make no puzzle" {
-  expect Puzzle.from_clues(3, beams.all_clues(3, Layout {})[..2], :expert) is none
+  expect samples.puzzle(3, Layout {}, :expert, hidden: [2, 3, 4, 5]) is none
 }
 
 fn compare_try(level: Level, seed: u64) {
   var rng = random.new(seed), same_rng = random.new(seed)
-  expect try_to_set(level, edit rng) == plain_setter.try_to_set(level, edit same_rng)
+  setting = try_to_set(level, edit rng).map(puzzle => Setting {
+    clues: puzzle.clues,
+    answer: puzzle.answer,
+    hints: puzzle.hints,
+    score: puzzle.score,
+  })
+
+  expect setting == plain_setter.try_to_set(level, edit same_rng)
 }
 
 test "a try gives what the plain way does" (level: Level, seed: u64) {

@@ -3,10 +3,12 @@
 // Settling a square never gives a beam more routes or more trials, so a hint that's possible stays
 // possible until its squares are settled. Every order of hints therefore ends at the same marks,
 // and this takes the order that's least work for a computer.
+part planning
+
 import masks
 import ./boards { Beam, Beams, Board, most_beams }
 import ./grid { Squares, every_square }
-import ./hints { Limits, most_routes }
+import ./hints { Limits, Method, Step, most_routes }
 import ./marks { Marks }
 import ./surveys { Budget, RouteList, Tally, Walk }
 
@@ -106,9 +108,14 @@ inline fn Solver.note(
     @counts[beam] = tally.count
     settled |= @agreed(board, beam, settled)
   } else {
-    @watched[beam] = (tally.guessed | (tally.crossed & board.layout.mirrors())) & ~settled
+    @watched[beam] = watched_by(tally, board, settled)
     settled |= board.paths[beam] & grid.mask_if(tally.is_within(budget))
   }
+}
+
+// Returns the squares that could bring a beam within the budget, if one were settled.
+inline fn watched_by(tally: Tally, board: Board, settled: Squares) -> Squares {
+  (tally.guessed | (tally.crossed & board.layout.mirrors())) & ~settled
 }
 
 // Returns the squares that a route has settled, but not as the answer has them.
@@ -136,12 +143,17 @@ inline fn Solver.agreed(edit self, board: Board, beam: Beam, settled: Squares) -
 inline fn Solver.compared(self, board: Board, listed: Beams, settled: Squares) -> Squares {
   var found: Squares = 0
   boards.for_each(listed, beam => {
-    // A route can only block a beam if it clashes with that beam's right route.
-    others = listed & ~boards.only(beam) & board.beams_on(@watched[beam])
+    others = listed & @rivals_of(board, beam)
     boards.for_each(others, other => { found |= @agreed_beside(board, beam, other, settled) })
   })
 
   found
+}
+
+// Returns the beams that a listed beam's routes might block. To do that, a route has to clash with
+// the other beam's right route, among the rest.
+inline fn Solver.rivals_of(self, board: Board, beam: Beam) -> Beams {
+  board.beams_on(@watched[beam]) & ~boards.only(beam)
 }
 
 // Returns what a beam's remaining routes agree on, apart from those that would block the other.

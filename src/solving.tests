@@ -1,7 +1,7 @@
 import random
 import ./grid { Side }
-import ./hints { Method }
 import ./plain
+import ./plain_setter
 
 // Returns whether it's solvable, after checking that choosing each hint in turn says the same.
 fn compare(edit solver: Solver, side: Side, seed: u64) -> Bool {
@@ -15,12 +15,25 @@ fn compare(edit solver: Solver, side: Side, seed: u64) -> Bool {
     max_trials: rng.between(1, 40),
   }
 
-  expected = hints.solve(side, board.clues_of(shown), limits) is not none
-  expect solver.can_solve(board, shown, limits) == expected
-  expected
+  clues = board.clues_of(shown)
+  expected = plain_setter.solve(side, clues, limits)
+  expect solver.can_solve(board, shown, limits) == (expected is not none)
+  plan = solver.plan(board, shown, limits) else {
+    expect expected is none
+    return false
+  }
+
+  best = expected else panic("there's a plan for a board that can't be solved")
+  expect hints.work_out(side, clues, plan.steps, limits) == best
+  expect plan.score == best.sum(hint => hint.effort())
+  expect Int(plan.hardest) == best.map(hint => Int(hint.method())).max()
+  true
 }
 
-test "a board is solvable just if the best hints solve it" (side: Side, seed: u64) {
+test "a board is solvable just if the best hints solve it, and they're its plan" (
+  side: Side,
+  seed: u64,
+) {
   var solver = Solver.new()
   _ = compare(edit solver, side, seed)
 }

@@ -1,4 +1,6 @@
+import ./boards
 import ./plain
+import ./samples
 
 // Returns one hint's text at each stage.
 fn stages(puzzle: Puzzle, number: Int) -> List<Paragraph> {
@@ -12,8 +14,10 @@ fn sample() -> Puzzle {
     Gate { edge: :east, line: 0 },
     Gate { edge: :east, line: 6 },
   ]
-  clues = beams.all_clues(7, answer).filter(clue => not hidden.has(clue.entry))
-  Puzzle.from_clues(7, clues, :hard) else panic("this one can be solved")
+  places =
+    hidden.filter_map(gate => beams.all_clues(7, answer).find_where(clue => clue.entry == gate))
+  samples.puzzle(7, answer, :hard, places.filter_map(at => boards.Beam.of(at)))
+    else panic("this one can be solved")
 }
 
 test "a beam with one route" {
@@ -55,8 +59,7 @@ test "a beam with routes that would block another" {
 }
 
 test "a beam with no bounces" {
-  puzzle =
-    Puzzle.from_clues(1, beams.all_clues(1, grid.Layout {}), :beginner) else panic("it's empty")
+  puzzle = samples.puzzle(1, grid.Layout {}, :beginner) else panic("it's empty")
   expect stages(puzzle, 1)[1] == [" 1. Beam J, from the top of column a, goes straight across."]
 }
 
