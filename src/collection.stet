@@ -7,11 +7,15 @@ import ./symmetry { Shape, Symmetry }
 
 // Puzzles that are rotations or reflections of each other have answers that are too, so it's enough
 // to keep the answers' shapes apart. That also catches one answer with two choices of beams.
-pub type Collection { pub readonly puzzles: List<Puzzle>, shapes: Set<Shape> }
+pub type Collection { pub readonly puzzles: List<Puzzle> }
   // No puzzle is graded easier than one before it.
   claim every i in 0..@puzzles.size, j in i..@puzzles.size {
     @puzzles[i].score <= @puzzles[j].score
   }
+  claim every i in 0..@puzzles.size, j in 0..i { shape_of(@puzzles[i]) != shape_of(@puzzles[j]) }
+
+// The puzzles so far, in the order that they were found.
+type Pile { puzzles: List<Puzzle> = [], shapes: Set<Shape> = Set() }
   claim every puzzle in @puzzles { @shapes.has(shape_of(puzzle)) }
   claim every i in 0..@puzzles.size, j in 0..i { shape_of(@puzzles[i]) != shape_of(@puzzles[j]) }
 
@@ -21,24 +25,30 @@ pub type Count = Int where it >= 1
 // again.
 pub data RanOut { level: Level, found: Size }
 
-// Tries are made on all cores, this many at a time.
-const batch_size = 32
+// Tries are made on all cores, a batch at a time. A batch has as many as there are puzzles still to
+// find, so that few are wasted, but it's large enough to share and small enough to hold.
+const min_batch = 8
+const max_batch = 1024
 
 // About half of all tries make a puzzle, so this many without a new one means that few are left.
 const max_fruitless_tries = 10_000
 
-pub fn Collection.new() -> Collection { Collection { puzzles: [], shapes: Set() } }
-
-// Adds the puzzle in order of score. Returns false if it, or an image of it, is already there.
-pub fn Collection.add(edit self, take puzzle: Puzzle) -> Bool {
+// Returns false if the puzzle, or an image of it, is already there.
+fn Pile.add(edit self, take puzzle: Puzzle) -> Bool {
   claim @puzzles.size == old @puzzles.size + Int(result)
 
-  shape = shape_of(puzzle)
-  if @shapes.has(shape) { return false }
-  @shapes.add(shape)
-  at = @puzzles.partition_point(earlier => earlier.score <= puzzle.score)
-  @puzzles.insert(at, puzzle)
+  if not @shapes.add(shape_of(puzzle)) { return false }
+  @puzzles.push(puzzle)
   true
+}
+
+// Puzzles with the same score stay in the order that they were found.
+fn Pile.sorted(take self) -> Collection {
+  claim result.puzzles.size == @puzzles.size
+
+  var puzzles = take @puzzles
+  puzzles.sort_by_int(puzzle => puzzle.score)
+  Collection { puzzles }
 }
 
 fn shape_of(puzzle: Puzzle) -> Shape { symmetry.shape_of(puzzle.side, puzzle.answer) }
@@ -59,22 +69,23 @@ pub fn gather(count: Count, wanted: [Level], seed: u64) -> Collection {
   require wanted.size > 0
   claim if succeeds { result.puzzles.size == count }
 
-  var collection = Collection.new()
+  var pile = Pile {}
   for at, level in wanted {
-    share = (count - collection.puzzles.size).ceil_div(wanted.size - at)
-    collection.add_level(level, share, seed, max_fruitless_tries)
+    share = (count - pile.puzzles.size).ceil_div(wanted.size - at)
+    pile.add_level(level, share, seed, max_fruitless_tries)
   }
 
-  collection
+  pile.sorted()
 }
 
-fn Collection.add_level(edit self, level: Level, count: Int, seed: u64, patience: Size) {
+fn Pile.add_level(edit self, level: Level, count: Int, seed: u64, patience: Size) {
   require count >= 0
   claim if succeeds { @puzzles.size == old @puzzles.size + count }
 
   var found = 0, tries = 0, fruitless = 0
   while found < count {
-    for candidate in take try_batch(level, seed, tries) {
+    batch_size = (count - found).clamp(min_batch, max_batch)
+    for candidate in take try_batch(level, seed, tries, batch_size) {
       if found == count { break }
       if candidate is some(puzzle) and @add(puzzle) {
         found += 1
@@ -90,7 +101,7 @@ fn Collection.add_level(edit self, level: Level, count: Int, seed: u64, patience
 }
 
 // Each try has its own stream of random numbers, so the number of cores makes no difference.
-fn try_batch(level: Level, seed: u64, first_try: Int) -> List<Puzzle?> {
+fn try_batch(level: Level, seed: u64, first_try: Int, batch_size: Size) -> List<Puzzle?> {
   parallel.filled_by(batch_size, i => {
     var rng = random.stream(seed, (first_try + i) * Level.all.size + Int(level))
     puzzles.try_to_set(level, edit rng)

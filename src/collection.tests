@@ -8,14 +8,14 @@ fn puzzle_of(answer: Layout) -> Puzzle {
 
 test "a puzzle is refused in any rotation or reflection, or with other beams" {
   answer = plain.layout(`/... ..\. ./.. ....`)
-  var collection = Collection.new()
-  expect collection.add(puzzle_of(answer))
-  for image in plain.images(4, answer) { expect not collection.add(puzzle_of(image)) }
+  var pile = Pile {}
+  expect pile.add(puzzle_of(answer))
+  for image in plain.images(4, answer) { expect not pile.add(puzzle_of(image)) }
 
   fewer_beams = samples.puzzle(4, answer, :expert, hidden: [0]) else panic("solvable")
-  expect not collection.add(fewer_beams)
-  expect collection.add(puzzle_of(plain.layout(`\... ..\. ./.. ....`)))
-  expect collection.puzzles.size == 2
+  expect not pile.add(fewer_beams)
+  expect pile.add(puzzle_of(plain.layout(`\... ..\. ./.. ....`)))
+  expect pile.puzzles.size == 2
 }
 
 // There are only some thousands of these, so a run of this length meets many twice.
@@ -41,6 +41,23 @@ test "the levels share the count, and scores never fall" {
 
 test "it gives up when it stops finding new puzzles" {
   // The second run's tries are the first one's, so each finds a puzzle that's already there.
-  var collection = gather(20, [:beginner], 3)
-  expect collection.add_level(:beginner, 1, 3, 10) fails RanOut { level: :beginner, found: 0 }
+  var pile = Pile {}
+  pile.add_level(:beginner, 20, 3, max_fruitless_tries)
+  expect pile.add_level(:beginner, 1, 3, 10) fails RanOut { level: :beginner, found: 0 }
+}
+
+test "batches and one sort give what trying and inserting one at a time does" {
+  set_time_limit(120s)
+  count = each(1, min_batch + 1, max_batch + 100)
+  var expected = List<Puzzle>(), shapes = Set<Shape>(), tries = 0
+  while expected.size < count {
+    var rng = random.stream(4, tries * Level.all.size)
+    tries += 1
+    puzzle = puzzles.try_to_set(:beginner, edit rng) else continue
+    if shapes.add(shape_of(puzzle)) {
+      expected.insert(expected.partition_point(earlier => earlier.score <= puzzle.score), puzzle)
+    }
+  }
+
+  expect gather(count, [:beginner], 4).puzzles == expected
 }
