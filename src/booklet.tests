@@ -146,7 +146,8 @@ fn check_puzzle(all_pages: [List<Text>], number: Int) -> (Side, Layout, Int) {
 }
 
 fn check_booklet(count: collection.Count, wanted: [Level], seed: u64) {
-  text = print(collection.gather(count, wanted, seed), "mirrors")
+  book = Booklet(collection.gather(count, wanted, seed), "mirrors")
+  text = List.filled_by(book.piece_count(), number => book.piece(number)).join("")
   expect text.bytes.all(byte => byte is ' '..='~' | '\n' | '\x0c')
   all_pages = text.split('\x0c').map(page => page.lines().map(line => "{line}"))
   for at, page in all_pages {
@@ -175,4 +176,9 @@ test "so does one with a single puzzle" { check_booklet(1, [:beginner], 0) }
 test "so does one whose hints run over many pages" {
   set_time_limit(120s)
   check_booklet(20, [:expert], 5)
+}
+
+test "so does one whose sections are printed in several pieces" {
+  set_time_limit(120s)
+  check_booklet(each(piece_size, piece_size + 1, 2 * piece_size + 3), [:easy, :medium], 6)
 }

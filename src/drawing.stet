@@ -1,67 +1,116 @@
 // Draws grids in plain ASCII, which any printer has and a photocopier keeps legible.
 import ./beams { Clue }
-import ./grid { Gate, Layout, Line, Side, Square }
+import ./grid { Direction, Gate, Layout, Line, Side, Square }
+import ./pages { Paragraph }
 
 // Beams take their letters from the other end of the alphabet, so that a label can't be mistaken
 // for a square's name. O is left out because it looks like a zero.
 const beam_letters = "JKLMNPQRSTUVWXYZ"
 const column_letters = "abcdefgh"
 
-pub fn beam_name(beam: Size) -> Str { beam_letters[beam..beam + 1] }
-pub fn column_name(column: Line) -> Str { column_letters[column..column + 1] }
+pub inline fn beam_name(beam: Size) -> Str { beam_letters[beam..beam + 1] }
+pub inline fn column_name(column: Line) -> Str { column_letters[column..column + 1] }
 
-pub fn square_name(square: Square) -> Text {
-  "{column_name(grid.column_of(square))}{grid.row_of(square) + 1}"
-}
+const square_names: List<Text> =
+  List.filled_by(64, square => "{column_name(grid.column_of(square))}{grid.row_of(square) + 1}")
+
+pub inline fn square_name(square: Square) -> Str { square_names[square][..2] }
+
+const margin = "        "
+const borders: Text = "{margin}{"+---".repeat(grid.max_side)}+"
+const empty_cells: Text = "|   ".repeat(grid.max_side)
+
+// The lines that add_grid and add_answer draw.
+pub fn grid_height(side: Side) -> Size { 2 * side + 4 }
+pub fn answer_height(side: Side) -> Size { side + 1 }
 
 // Draws a grid that's large enough to write in, with each beam's label at both of its ends.
-pub fn with_clues(side: Side, clues: [Clue], shown: Layout = Layout {}) -> List<Text> {
-  margin = " ".repeat(8)
-  border = "{margin}{"+---".repeat(side)}+"
-  var lines: List<Text> = [
-    margin + across(side, column => "  {column_name(column)} "),
-    margin + across(side, column => label(clues, Gate { edge: :north, line: column }).pad_start(4)),
-    border,
-  ]
+pub fn add_grid(edit out: Paragraph, side: Side, clues: [Clue], shown: Layout = Layout {}) {
+  labels = Labels.of(clues)
+  border = borders[..margin.size + 4 * side + 1]
+  out.add_line((edit text) => {
+    text.add("       ")
+    for column in 0..side { text.add("   {column_name(column)}") }
+  })
 
+  out.add_line((edit text) => labels.add_across(edit text, :north))
+  out.add_line((edit text) => text.add(border))
   for row in 0..side {
-    left = label(clues, Gate { edge: :west, line: row })
-    right = label(clues, Gate { edge: :east, line: row })
-    cells = across(side, column => "| {symbol(shown, grid.square_at(row, column), " ")} ")
-    lines.push("  {row + 1} {left.pad_start(3)} {cells}| {right}")
-    lines.push(border)
+    out.add_line((edit text) => {
+      text.add("  {row + 1} ")
+      labels.add(edit text, Gate { edge: :west, line: row }, 3)
+      text.push(' ')
+      if shown.mirrors() == 0 {
+        text.add(empty_cells[..4 * side])
+      } else {
+        for column in 0..side {
+          text.add("| {symbol(shown, grid.square_at(row, column), ` /\`)} ")
+        }
+      }
+
+      text.push('|')
+      right = Gate { edge: :east, line: row }
+      if labels.size_at(right) > 0 { labels.add(edit text, right, labels.size_at(right) + 1) }
+    })
+
+    out.add_line((edit text) => text.add(border))
   }
 
-  lines.push(
-    margin + across(side, column => label(clues, Gate { edge: :south, line: column }).pad_start(4))
-  )
-  lines.map(line => line.trim_end())
+  out.add_line((edit text) => labels.add_across(edit text, :south))
 }
 
 // Draws an answer small, to save paper.
-pub fn answer(side: Side, layout: Layout) -> List<Text> {
-  var lines: List<Text> = ["    " + across(side, column => " {column_name(column)}")]
+pub fn add_answer(edit out: Paragraph, side: Side, layout: Layout) {
+  out.add_line((edit text) => {
+    text.add("    ")
+    for column in 0..side { text.add(" {column_name(column)}") }
+  })
+
   for row in 0..side {
-    cells = across(side, column => " {symbol(layout, grid.square_at(row, column), ".")}")
-    lines.push("  {row + 1} {cells}")
+    out.add_line((edit text) => {
+      text.add("  {row + 1} ")
+      for column in 0..side {
+        text.add(" {symbol(layout, grid.square_at(row, column), `./\`)}")
+      }
+    })
+  }
+}
+
+// The clue at each gate, by its place among the clues.
+type Labels { clues: [Clue], places: [[u8?; grid.max_side]; 4] }
+
+fn Labels.of(clues: [Clue]) -> Labels {
+  var labels = Labels { clues, places: [[none; grid.max_side]; 4] }
+  for beam, clue in clues {
+    for gate in [clue.entry, clue.exit] { labels.places[Int(gate.edge)][gate.line] = u8(beam) }
   }
 
-  lines
+  labels
 }
 
-inline fn across(side: Side, cell: fn(Line) -> Text) -> Text {
-  var text = ""
-  for column in 0..side { text.add(cell(column)) }
-  text
+// A label has the beam's letter and its bounces. It's empty if the beam isn't shown.
+inline fn Labels.size_at(self, gate: Gate) -> Size {
+  beam = @places[Int(gate.edge)][gate.line] else return 0
+  bounces = @clues[beam].bounces
+  2 + Int(bounces >= 10) + Int(bounces >= 100)
 }
 
-// Returns the letter and the bounces of the beam at this gate, or "" if it isn't shown.
-fn label(clues: [Clue], gate: Gate) -> Text {
-  beam = clues.find_where(clue => clue.entry == gate or clue.exit == gate) else return ""
-  "{beam_name(beam)}{clues[beam].bounces}"
+// Writes a label at the right of a space of this width.
+inline fn Labels.add(self, edit text: Text, gate: Gate, room: Size) {
+  for _ in @size_at(gate)..room { text.push(' ') }
+  beam = @places[Int(gate.edge)][gate.line] else return
+  text.add("{beam_name(beam)}{@clues[beam].bounces}")
 }
 
-fn symbol(layout: Layout, square: Square, empty: Str) -> Text {
-  if grid.has(layout.rising, square) { return "/" }
-  if grid.has(layout.falling, square) { `\` } else { empty }
+// Writes the labels along the top or the bottom, with no spaces after the last.
+fn Labels.add_across(self, edit text: Text, edge: Direction) {
+  last = @places[Int(edge)].find_last_where(place => place is not none) else return
+  text.add(margin)
+  for line in 0..=last { @add(edit text, Gate { edge, line }, 4) }
+}
+
+// `symbols` has those for an empty square, a rising mirror and a falling one.
+inline fn symbol(layout: Layout, square: Square, symbols: Str) -> Str {
+  at = Int(grid.has(layout.rising, square)) + 2 * Int(grid.has(layout.falling, square))
+  symbols[at..at + 1]
 }

@@ -4,21 +4,15 @@ import ./boards { Board }
 import ./drawing
 import ./grid { Layout }
 import ./levels { Level }
-import ./pages { Entry, Section }
+import ./pages { Entry, Paragraph, Section }
 import ./puzzles { Puzzle }
 import ./wording
 
 // `recipe` is the command that prints the same booklet again.
 pub fn sections(recipe: Str) -> List<Section> {
-  [
-    Section.new("MIRROR PUZZLES", [rules(), example()]),
-    Section.new("IF YOU GET STUCK", [
-      advice(),
-      about_hints(),
-      about_grades(),
-      about_copies(recipe),
-    ]),
-  ]
+  first = Section.new("MIRROR PUZZLES", 1, [rules(), example()])
+  help = [advice(), about_hints(), about_grades(), about_copies(recipe)]
+  [first, Section.new("IF YOU GET STUCK", 1 + first.page_count, help)]
 }
 
 fn rules() -> Entry {
@@ -51,8 +45,8 @@ fn example_puzzle() -> Puzzle {
 
 fn example() -> Entry {
   puzzle = example_puzzle()
-  blank = drawing.with_clues(puzzle.side, puzzle.clues)
-  solved = drawing.with_clues(puzzle.side, puzzle.clues, puzzle.answer)
+  blank = picture(puzzle, Layout {})
+  solved = picture(puzzle, puzzle.answer)
   pictures = List.filled_by(blank.size, at => blank[at].pad_end(pages.width / 2) + solved[at])
   caption = pages.wrap(
     "",
@@ -62,10 +56,21 @@ fn example() -> Entry {
   )
   reasons = wording.paragraphs(puzzle, :routes)
   orders = wording.paragraphs(puzzle, :marks)
-  steps =
-    List.filled_by(reasons.size, at => reasons[at] + orders[at].map(line => "    {line[4..]}"))
-  Entry { heading: "AN EXAMPLE", paragraphs: [caption + [""] + pictures + [""]] + steps }
+  steps = List.filled_by(reasons.size, at => {
+    Paragraph.of(lines_of(reasons[at]) + lines_of(orders[at]).map(line => "    {line[4..]}"))
+  })
+
+  opening = Paragraph.of(lines_of(caption) + [""] + pictures + [""])
+  Entry { heading: "AN EXAMPLE", paragraphs: [opening] + steps }
 }
+
+fn picture(puzzle: Puzzle, shown: Layout) -> List<Text> {
+  var drawn = Paragraph.new()
+  drawing.add_grid(edit drawn, puzzle.side, puzzle.clues, shown)
+  lines_of(drawn)
+}
+
+fn lines_of(paragraph: Paragraph) -> List<Text> { paragraph.text.lines().map(line => "{line}") }
 
 fn advice() -> Entry {
   points(

@@ -2,8 +2,9 @@
 //
 // Sets a booklet of mirror puzzles, and prints it on standard output.
 import cli
+import cores
 import io
-import ./booklet
+import ./booklet { Booklet }
 import ./collection { Count }
 import ./levels { Level }
 
@@ -33,9 +34,21 @@ fn main() -> u8 {
 
   recipe =
     "mirrors -n {options.count} --from {options.from.name} --to {options.to.name} --seed {seed}"
-  io.write_stdout(booklet.print(puzzles, recipe)) catch e {
+  print(Booklet(puzzles, recipe)) catch e {
     return io.report(3, "mirrors: the booklet is incomplete: {e}")
   }
 
   0
+}
+
+// One core writes a piece while the others make the next ones.
+fn print(book: Booklet) {
+  numbers = List.filled_by(book.piece_count(), number => number)
+  _ = cores.fold(
+    numbers,
+    :in_order,
+    0,
+    number => book.piece(number),
+    (_, take text) => io.write_stdout(text),
+  )
 }

@@ -1,7 +1,7 @@
 // Puts a hint into words, in three stages that each give away more.
 import ./beams
 import ./drawing { beam_name, square_name }
-import ./grid { Gate, Squares }
+import ./grid { Direction, Gate, Squares }
 import ./hints { Choices, Hint }
 import ./marks { Marks }
 import ./pages { Paragraph }
@@ -13,107 +13,145 @@ pub table Stage | title: Str {
   marks         | "THIRD HINTS: WHAT TO WRITE IN"
 }
 
-// Returns a paragraph for each of the puzzle's hints. A hint has the same number at every stage.
-pub fn paragraphs(puzzle: Puzzle, stage: Stage) -> List<Paragraph> {
-  List.filled_by(puzzle.hints.size, at => {
-    hint = puzzle.hints[at]
-    number = "{at + 1}. ".pad_start(indent.size)
+// Visits a paragraph for each of the puzzle's hints, with the hint's place among them. A hint has
+// the same number at every stage. `out` is scratch space.
+pub inline fn for_each_hint(
+  puzzle: Puzzle,
+  stage: Stage,
+  edit out: Paragraph,
+  visit: fn(Size, Paragraph),
+) {
+  for at, hint in puzzle.hints {
+    out.clear()
+    lead = numbers[at]
     match stage {
-      :beam => pages.wrap(number, which_beam(hint))
-      :routes => where_it_can_go(puzzle, hint, number)
-      :marks => pages.wrap(number, what_to_write(hint))
+      :beam => add_step(edit out, lead, (edit text) => which_beam(edit text, hint))
+      :routes => where_it_can_go(edit out, puzzle, hint, lead)
+      :marks => add_step(edit out, lead, (edit text) => what_to_write(edit text, hint))
     }
-  })
+
+    visit(at, out)
+  }
+}
+
+pub fn paragraphs(puzzle: Puzzle, stage: Stage) -> List<Paragraph> {
+  var all = List<Paragraph>(), scratch = Paragraph.new()
+  for_each_hint(puzzle, stage, edit scratch, (_, paragraph) => all.push(paragraph))
+  all
 }
 
 const indent = "    "
 
-fn which_beam(hint: Hint) -> Text {
-  name = beam_name(hint.choices.beam)
+// Each hint settles a square, so there are no more hints than squares.
+const numbers: List<Text> = List.filled_by(64, at => "{at + 1}. ".pad_start(indent.size))
+
+inline fn add_step(edit out: Paragraph, lead: Str, write: fn(edit Text)) {
+  out.add_wrapped(indent.size, (edit text) => {
+    text.add(lead[..indent.size])
+    write(edit text)
+  })
+}
+
+fn which_beam(edit text: Text, hint: Hint) {
   count = hint.choices.routes.all.size
+  text.add("Beam {beam_name(hint.choices.beam)} has ")
   if hint.other is some(other) {
-    return "Beam {name} has {count} routes. Can beam {beam_name(other.beam)} get past each of them?"
-  }
-
-  if count == 1 {
-    "Beam {name} has only one route."
+    text.add("{count} routes. Can beam {beam_name(other.beam)} get past each of them?")
+  } else if count == 1 {
+    text.add("only one route.")
   } else {
-    "Beam {name} has {count} routes. What do they agree on?"
+    text.add("{count} routes. What do they agree on?")
   }
 }
 
-fn where_it_can_go(puzzle: Puzzle, hint: Hint, number: Str) -> Paragraph {
-  lines = list_routes(puzzle, hint.choices, number)
-  other = hint.other else return lines
-  var blocked = List<Text>()
+fn where_it_can_go(edit out: Paragraph, puzzle: Puzzle, hint: Hint, lead: Str) {
+  list_routes(edit out, puzzle, hint.choices, lead)
+  other = hint.other else return
+  list_routes(edit out, puzzle, other, indent)
+  var blocked: u64 = 0
   for at, route in hint.choices.routes.all {
-    if not other.has_room_beside(route) { blocked.push("({at + 1})") }
+    if not other.has_room_beside(route) { blocked |= u64(1) << at }
   }
 
-  name = beam_name(hint.choices.beam)
-  verdict =
-    "Cross out {name}'s {with_and(blocked)}, which would leave {beam_name(other.beam)} no route."
-  lines + list_routes(puzzle, other, indent) + pages.wrap(indent, verdict)
+  add_step(edit out, indent, (edit text) => {
+    text.add("Cross out {beam_name(hint.choices.beam)}'s ")
+    list_with_and(edit text, blocked)
+    text.add(", which would leave {beam_name(other.beam)} no route.")
+  })
 }
 
-fn with_and(items: [Text]) -> Text {
-  if items.size < 2 { return items.join("") }
-  "{items[..items.size - 1].join(", ")} and {items[items.size - 1]}"
+// Lists some routes' numbers, given a bit for each.
+fn list_with_and(edit text: Text, chosen: u64) {
+  var left = chosen
+  while left != 0 {
+    text.add("({left.trailing_zeros() + 1})")
+    left &= left - 1
+    if left != 0 {
+      text.add(if left.is_power_of_two() { " and " } else { ", " })
+    }
+  }
 }
 
-fn list_routes(puzzle: Puzzle, choices: Choices, lead: Str) -> Paragraph {
+fn list_routes(edit out: Paragraph, puzzle: Puzzle, choices: Choices, lead: Str) {
   clue = puzzle.clues[choices.beam]
-  subject = "Beam {beam_name(choices.beam)}, from {gate_name(clue.entry)},"
-  if clue.bounces == 0 { return pages.wrap(lead, "{subject} goes straight across.") }
-  if choices.routes.all is [route] {
-    return pages.wrap(lead, "{subject} bounces at {bounces(puzzle, clue.entry, route)}.")
-  }
+  all = choices.routes.all
+  add_step(edit out, lead, (edit text) => {
+    text.add("Beam {beam_name(choices.beam)}, from {gate_name(clue.entry)}, ")
+    if clue.bounces == 0 {
+      text.add("goes straight across.")
+    } else if all.size == 1 {
+      text.add("bounces at ")
+      list_bounces(edit text, puzzle, clue.entry, all[0])
+      text.push('.')
+    } else {
+      text.add("could bounce at:")
+    }
+  })
 
-  var lines = pages.wrap(lead, "{subject} could bounce at:")
-  for at, route in choices.routes.all {
-    lines.append(pages.wrap("{indent}  ({at + 1}) ", bounces(puzzle, clue.entry, route)))
-  }
-
-  lines
-}
-
-fn bounces(puzzle: Puzzle, entry: Gate, route: Marks) -> Text {
-  var names = List<Text>()
-  _ = beams.follow(puzzle.side, route.layout, entry, square => names.push(square_name(square)))
-  names.join(", ")
-}
-
-fn gate_name(gate: Gate) -> Text {
-  match gate.edge {
-    :north => "the top of column {drawing.column_name(gate.line)}"
-    :south => "the bottom of column {drawing.column_name(gate.line)}"
-    :west => "the left of row {gate.line + 1}"
-    :east => "the right of row {gate.line + 1}"
+  if all.size == 1 { return }
+  for at, route in all {
+    out.add_wrapped("{indent}  (1) ".size, (edit text) => {
+      text.add("{indent}  ({at + 1}) ")
+      list_bounces(edit text, puzzle, clue.entry, route)
+    })
   }
 }
 
-fn what_to_write(hint: Hint) -> Text {
+fn list_bounces(edit text: Text, puzzle: Puzzle, entry: Gate, route: Marks) {
+  _ = beams.follow(puzzle.side, route.layout, entry, square => text.add("{square_name(square)}, "))
+  text.truncate(text.size - ", ".size)
+}
+
+inline fn gate_name(gate: Gate) -> Str { gate_names[Int(gate.edge)][gate.line] }
+
+const gate_names: List<List<Text>> = Direction.all.map(
+  edge => List.filled_by(grid.max_side, line => match edge {
+    :north => "the top of column {drawing.column_name(line)}"
+    :south => "the bottom of column {drawing.column_name(line)}"
+    :west => "the left of row {line + 1}"
+    :east => "the right of row {line + 1}"
+  })
+)
+
+fn what_to_write(edit text: Text, hint: Hint) {
   fresh = hint.after.settled & ~hint.before.settled
   layout = hint.after.layout
-  orders = [
-    ("Put / in", fresh & layout.rising),
-    (`Put \ in`, fresh & layout.falling),
-    ("Dot", fresh & ~layout.mirrors()),
-  ]
-
-  var sentences = List<Text>()
-  for (order, squares) in orders {
-    if squares != 0 { sentences.push("{order} {names_of(squares)}.") }
-  }
-
-  sentences.join(" ")
+  add_order(edit text, "Put / in", fresh & layout.rising)
+  add_order(edit text, `Put \ in`, fresh & layout.falling)
+  add_order(edit text, "Dot", fresh & ~layout.mirrors())
+  text.truncate(text.size - " ".size)
 }
 
-fn names_of(squares: Squares) -> Text {
-  var names = List<Text>()
-  for square in 0..64 {
-    if grid.has(squares, square) { names.push(square_name(square)) }
+// Adds a sentence and a space, unless there are no squares.
+inline fn add_order(edit text: Text, order: Str, squares: Squares) {
+  if squares == 0 { return }
+  text.add(order)
+  var left = squares
+  while left != 0 {
+    text.add(" {square_name(left.trailing_zeros())},")
+    left &= left - 1
   }
 
-  names.join(", ")
+  text.truncate(text.size - ",".size)
+  text.add(". ")
 }

@@ -3,8 +3,8 @@ import ./plain
 import ./samples
 
 // Returns one hint's text at each stage.
-fn stages(puzzle: Puzzle, number: Int) -> List<Paragraph> {
-  Stage.all.map(stage => paragraphs(puzzle, stage)[number - 1])
+fn stages(puzzle: Puzzle, number: Int) -> List<List<Text>> {
+  Stage.all.map(stage => paragraphs(puzzle, stage)[number - 1].text.lines().map(line => "{line}"))
 }
 
 fn sample() -> Puzzle {
@@ -63,4 +63,10 @@ test "a beam with no bounces" {
   expect stages(puzzle, 1)[1] == [" 1. Beam J, from the top of column a, goes straight across."]
 }
 
-expect with_and(["a"]) == "a" and with_and(["a", "b", "c"]) == "a, b and c"
+fn with_and(chosen: u64) -> Text {
+  var text = ""
+  list_with_and(edit text, chosen)
+  text
+}
+
+expect with_and(0b10) == "(2)" and with_and(0b1101) == "(1), (3) and (4)"
