@@ -135,7 +135,7 @@ fn Booklet.add_puzzle(self, edit out: Paragraph, at: Size) {
   })
 
   out.add_line(_ => {})
-  drawing.add_grid(edit out, puzzle.side, puzzle.clues)
+  drawing.add_grid(edit out, puzzle.side, puzzle.script.clues())
 }
 
 // Returns the page on which a puzzle's entry begins, in the part with this index.

@@ -46,6 +46,14 @@ pub fn Choices.has_room_beside(self, route: Marks) -> Bool {
   @routes.all.any(own => not own.clashes_with(route))
 }
 
+// Returns a bit for each of the beam's routes that would leave the other beam none.
+pub fn Hint.blocked(self) -> u8 {
+  other = @other else return 0
+  var bits: u8 = 0
+  for at, route in @choices.routes.all { bits |= u8(Int(not other.has_room_beside(route))) << at }
+  bits
+}
+
 // The beams that a hint is about, by their places among the clues.
 pub data Step { beam: Size, other: Size? }
 

@@ -66,7 +66,7 @@ fn example() -> Entry {
 
 fn picture(puzzle: Puzzle, shown: Layout) -> List<Text> {
   var drawn = Paragraph.new()
-  drawing.add_grid(edit drawn, puzzle.side, puzzle.clues, shown)
+  drawing.add_grid(edit drawn, puzzle.side, puzzle.script.clues(), shown)
   lines_of(drawn)
 }
 

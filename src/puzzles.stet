@@ -4,20 +4,20 @@ import random { Rng }
 import ./beams { Clue }
 import ./boards { Beam, Beams, Board }
 import ./grid { Layout, Side, Slant }
-import ./hints { Hint, Limits }
+import ./hints { Limits }
 import ./levels { Level }
+import ./scripts { Script }
 import ./search
 import ./solving { Plan, Solver }
 
 pub type Puzzle {
   pub readonly side: Side,
-  pub readonly clues: List<Clue>,
   pub readonly answer: Layout,
-  pub readonly hints: List<Hint>,
+  pub readonly script: Script,
   pub readonly score: Int,
 }
   // The exhaustive search has found this answer, and no other.
-  claim search.find_answers(@side, @clues) == :one(@answer)
+  claim search.find_answers(@side, @script.clues()) == :one(@answer)
 
 // Makes the puzzle that shows these beams, or returns none if it can't be solved within the limits.
 pub fn Puzzle.of(board: Board, shown: Beams, limits: Limits) -> Puzzle? {
@@ -26,16 +26,17 @@ pub fn Puzzle.of(board: Board, shown: Beams, limits: Limits) -> Puzzle? {
 }
 
 // The answer comes from the clues alone, and by two methods that have to agree.
-fn Puzzle.from_plan(side: Side, take clues: List<Clue>, plan: Plan, limits: Limits) -> Puzzle {
+fn Puzzle.from_plan(side: Side, clues: [Clue], plan: Plan, limits: Limits) -> Puzzle {
   steps =
     hints.work_out(side, clues, plan.steps, limits) else panic("the plan doesn't solve the clues")
-  :one(answer) = search.find_answers(side, clues)
+  script = Script.new(side, clues, steps)
+  :one(answer) = search.find_answers(side, script.clues())
     else panic("the hints solved clues that don't have exactly one answer")
   if steps.last()?.after.layout != answer { panic("the hints led to a wrong answer") }
 
   score = steps.sum(hint => hint.effort())
   if score != plan.score { panic("the hints take another effort than was planned") }
-  Puzzle { side, clues, answer, hints: steps, score }
+  Puzzle { side, answer, script, score }
 }
 
 pub fn Puzzle.level(self) -> Level { Level.of_score(@score) }

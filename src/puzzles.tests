@@ -1,5 +1,5 @@
 import ./plain
-import ./plain_setter { Setting }
+import ./plain_setter
 import ./samples
 
 fn first_set(level: Level, seed: u64) -> Puzzle {
@@ -14,7 +14,7 @@ fn first_set(level: Level, seed: u64) -> Puzzle {
 // Finds every answer with the plain version.
 fn plain_answers(puzzle: Puzzle) -> List<(Layout, u64)> {
   var cases: List<(Layout, u64)> = [(Layout {}, 0)]
-  for clue in puzzle.clues.sorted_by(clue => clue.bounces) {
+  for clue in puzzle.script.clues().sorted_by(clue => clue.bounces) {
     cases = cases.flat_map(((layout, known)) => plain.completions(puzzle.side, clue, layout, known))
   }
 
@@ -27,8 +27,14 @@ test "a puzzle of each level has one answer, and is as its level describes" {
   puzzle = first_set(level, u64(each(0..4)))
   expect puzzle.side == level.side and puzzle.level() == level
   expect level.min_mirrors <= puzzle.answer.mirror_count() <= level.max_mirrors
-  expect puzzle.hints.any(hint => hint.method() == level.limits().hardest)
-  expect level.hides_beams() or puzzle.clues.size == 2 * level.side
+  var methods = List<hints.Method>()
+  puzzle.script.for_each_hint((_, hint) => {
+    alone: hints.Method = if hint.routes.count == 1 { :only_route } else { :shared_squares }
+    methods.push(if hint.other is none { alone } else { :two_beams })
+  })
+
+  expect methods.has(level.limits().hardest)
+  expect level.hides_beams() or puzzle.script.clues().size == 2 * level.side
 
   [(answer, known)] = plain_answers(puzzle) else panic("there should be just one")
   expect answer == puzzle.answer and known.count_ones() == level.side * level.side
@@ -36,7 +42,7 @@ test "a puzzle of each level has one answer, and is as its level describes" {
 
 test "the hardest levels leave beams out" {
   level = each(Level.hard, Level.expert)
-  expect first_set(level, 1).clues.size < 2 * level.side
+  expect first_set(level, 1).script.clues().size < 2 * level.side
 }
 
 test "clues that can't be solved make no puzzle" {
@@ -45,14 +51,10 @@ test "clues that can't be solved make no puzzle" {
 
 fn compare_try(level: Level, seed: u64) {
   var rng = random.new(seed), same_rng = random.new(seed)
-  setting = try_to_set(level, edit rng).map(puzzle => Setting {
-    clues: puzzle.clues,
-    answer: puzzle.answer,
-    hints: puzzle.hints,
-    score: puzzle.score,
-  })
-
-  expect setting == plain_setter.try_to_set(level, edit same_rng)
+  expect try_to_set(level, edit rng).map(puzzle => (puzzle.answer, puzzle.script, puzzle.score))
+    == plain_setter.try_to_set(level, edit same_rng).map(setting => {
+      (setting.answer, Script.new(level.side, setting.clues, setting.hints), setting.score)
+    })
 }
 
 test "a try gives what the plain way does" (level: Level, seed: u64) {

@@ -1,11 +1,9 @@
 // Puts a hint into words, in three stages that each give away more.
-import ./beams
 import ./drawing { beam_name, square_name }
-import ./grid { Direction, Gate, Squares }
-import ./hints { Choices, Hint }
-import ./marks { Marks }
+import ./grid { Direction, Gate, Layout, Squares }
 import ./pages { Paragraph }
 import ./puzzles { Puzzle }
+import ./scripts { Listing, Told }
 
 pub table Stage | title: Str {
   beam          | "FIRST HINTS: WHICH BEAM TO TRY"
@@ -21,17 +19,21 @@ pub inline fn for_each_hint(
   edit out: Paragraph,
   visit: fn(Size, Paragraph),
 ) {
-  for at, hint in puzzle.hints {
+  puzzle.script.for_each_hint((at, hint) => {
     out.clear()
     lead = numbers[at]
     match stage {
       :beam => add_step(edit out, lead, (edit text) => which_beam(edit text, hint))
-      :routes => where_it_can_go(edit out, puzzle, hint, lead)
-      :marks => add_step(edit out, lead, (edit text) => what_to_write(edit text, hint))
+      :routes => where_it_can_go(edit out, hint, lead)
+      :marks => add_step(
+        edit out,
+        lead,
+        (edit text) => what_to_write(edit text, hint.settles, puzzle.answer),
+      )
     }
 
     visit(at, out)
-  }
+  })
 }
 
 pub fn paragraphs(puzzle: Puzzle, stage: Stage) -> List<Paragraph> {
@@ -52,9 +54,9 @@ inline fn add_step(edit out: Paragraph, lead: Str, write: fn(edit Text)) {
   })
 }
 
-fn which_beam(edit text: Text, hint: Hint) {
-  count = hint.choices.routes.all.size
-  text.add("Beam {beam_name(hint.choices.beam)} has ")
+inline fn which_beam(edit text: Text, hint: Told) {
+  count = hint.routes.count
+  text.add("Beam {beam_name(hint.routes.beam)} has ")
   if hint.other is some(other) {
     text.add("{count} routes. Can beam {beam_name(other.beam)} get past each of them?")
   } else if count == 1 {
@@ -64,18 +66,13 @@ fn which_beam(edit text: Text, hint: Hint) {
   }
 }
 
-fn where_it_can_go(edit out: Paragraph, puzzle: Puzzle, hint: Hint, lead: Str) {
-  list_routes(edit out, puzzle, hint.choices, lead)
+inline fn where_it_can_go(edit out: Paragraph, hint: Told, lead: Str) {
+  list_routes(edit out, hint.routes, lead)
   other = hint.other else return
-  list_routes(edit out, puzzle, other, indent)
-  var blocked: u64 = 0
-  for at, route in hint.choices.routes.all {
-    if not other.has_room_beside(route) { blocked |= u64(1) << at }
-  }
-
+  list_routes(edit out, other, indent)
   add_step(edit out, indent, (edit text) => {
-    text.add("Cross out {beam_name(hint.choices.beam)}'s ")
-    list_with_and(edit text, blocked)
+    text.add("Cross out {beam_name(hint.routes.beam)}'s ")
+    list_with_and(edit text, hint.blocked)
     text.add(", which would leave {beam_name(other.beam)} no route.")
   })
 }
@@ -92,34 +89,32 @@ fn list_with_and(edit text: Text, chosen: u64) {
   }
 }
 
-fn list_routes(edit out: Paragraph, puzzle: Puzzle, choices: Choices, lead: Str) {
-  clue = puzzle.clues[choices.beam]
-  all = choices.routes.all
+fn list_routes(edit out: Paragraph, routes: Listing, lead: Str) {
   add_step(edit out, lead, (edit text) => {
-    text.add("Beam {beam_name(choices.beam)}, from {gate_name(clue.entry)}, ")
-    if clue.bounces == 0 {
+    text.add("Beam {beam_name(routes.beam)}, from {gate_name(routes.entry)}, ")
+    if routes.bounces == 0 {
       text.add("goes straight across.")
-    } else if all.size == 1 {
+    } else if routes.count == 1 {
       text.add("bounces at ")
-      list_bounces(edit text, puzzle, clue.entry, all[0])
+      list_bounces(edit text, routes.route(0))
       text.push('.')
     } else {
       text.add("could bounce at:")
     }
   })
 
-  if all.size == 1 { return }
-  for at, route in all {
+  if routes.count == 1 { return }
+  for at in 0..routes.count {
     out.add_wrapped("{indent}  (1) ".size, (edit text) => {
       text.add("{indent}  ({at + 1}) ")
-      list_bounces(edit text, puzzle, clue.entry, route)
+      list_bounces(edit text, routes.route(at))
     })
   }
 }
 
-fn list_bounces(edit text: Text, puzzle: Puzzle, entry: Gate, route: Marks) {
-  _ = beams.follow(puzzle.side, route.layout, entry, square => text.add("{square_name(square)}, "))
-  text.truncate(text.size - ", ".size)
+inline fn list_bounces(edit text: Text, squares: [u8]) {
+  text.add(square_name(squares[0]))
+  for square in squares[1..] { text.add(", {square_name(square)}") }
 }
 
 inline fn gate_name(gate: Gate) -> Str { gate_names[Int(gate.edge)][gate.line] }
@@ -133,9 +128,7 @@ const gate_names: List<List<Text>> = Direction.all.map(
   })
 )
 
-fn what_to_write(edit text: Text, hint: Hint) {
-  fresh = hint.after.settled & ~hint.before.settled
-  layout = hint.after.layout
+fn what_to_write(edit text: Text, fresh: Squares, layout: Layout) {
   add_order(edit text, "Put / in", fresh & layout.rising)
   add_order(edit text, `Put \ in`, fresh & layout.falling)
   add_order(edit text, "Dot", fresh & ~layout.mirrors())

@@ -1,6 +1,7 @@
 import ./boards
 import ./plain
 import ./samples
+import ./beams
 
 // Returns one hint's text at each stage.
 fn stages(puzzle: Puzzle, number: Int) -> List<List<Text>> {
