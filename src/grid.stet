@@ -38,6 +38,16 @@ pub inline fn column_of(square: Square) -> Line { square & 7 }
 pub inline fn only(square: Square) -> Squares { u64(1) << square }
 pub inline fn has(squares: Squares, square: Square) -> Bool { (squares >> square) & 1 == 1 }
 
+// Visits the squares in order of their numbers.
+pub inline fn for_each(squares: Squares, visit: fn(Square)) {
+  var left = squares
+  while left != 0 {
+    square = left.trailing_zeros()
+    left &= left - 1
+    visit(square)
+  }
+}
+
 // Returns every square or none, to choose between values without a branch.
 pub inline fn mask_if(condition: Bool) -> Squares { 0 -% u64(Int(condition)) }
 

@@ -25,8 +25,7 @@ type Round {
   unfinished: Beams = 0,
   surveyed: Beams = 0,
   final: Beams = 0,
-  // These are over the budget, as of their last survey.
-  unlisted: Beams = 0,
+  unlisted: Beams = 0,  // These are over the budget.
   trials: [Int; most_beams] = [0; most_beams],
   ranks: [Int; most_beams] = [0; most_beams],
   offers: [Offer; most_beams] =
@@ -39,7 +38,7 @@ pub simd fn Solver.plan(edit self, board: Board, shown: Beams, limits: Limits) -
   plan.steps.reserve(2 * most_beams)
   var round = Round { settled: board.outside() }
   while round.settled != every_square {
-    @begin_round(edit round, board, shown)
+    round.begin(board, shown)
     beam = try @best_beam(edit round, board, limits)
     offer = round.offers[beam]
     plan.steps.push(Step {
@@ -61,17 +60,15 @@ inline fn place_of(beam: Beam, shown: Beams) -> Size {
 }
 
 // No hint can do better than to settle a beam's whole path, with one trial for each new mirror.
-inline fn Solver.begin_round(self, edit round: Round, board: Board, shown: Beams) {
-  settled = round.settled
-  round.unfinished = shown & board.beams_on(~settled)
-  round.unlisted &= masks.bitmask_x16(beam => @watched[beam] & settled == 0)
-  round.surveyed = round.unlisted
-  round.final = 0
-  round.ranks = [no_rank; most_beams]
-  boards.for_each(round.unfinished & ~round.unlisted, beam => {
+inline fn Round.begin(edit self, board: Board, shown: Beams) {
+  settled = @settled
+  @unfinished = shown & board.beams_on(~settled)
+  (@surveyed, @final, @unlisted) = (0, 0, 0)
+  @ranks = [no_rank; most_beams]
+  boards.for_each(@unfinished, beam => {
     gain = board.paths[beam] & ~settled
     effort = Method.only_route.effort + (gain & board.layout.mirrors()).count_ones()
-    round.ranks[beam] = rank_of(effort, gain, beam)
+    @ranks[beam] = rank_of(effort, gain, beam)
   })
 }
 
@@ -105,7 +102,6 @@ simd fn Solver.offer_alone(edit self, edit round: Round, board: Board, beam: Bea
 
   round.surveyed |= boards.only(beam)
   if not tally.is_within(budget) {
-    @watched[beam] = watched_by(tally, board, round.settled)
     round.unlisted |= boards.only(beam)
     round.ranks[beam] = no_rank
     return

@@ -108,14 +108,9 @@ inline fn Solver.note(
     @counts[beam] = tally.count
     settled |= @agreed(board, beam, settled)
   } else {
-    @watched[beam] = watched_by(tally, board, settled)
+    @watched[beam] = ~settled
     settled |= board.paths[beam] & grid.mask_if(tally.is_within(budget))
   }
-}
-
-// Returns the squares that could bring a beam within the budget, if one were settled.
-inline fn watched_by(tally: Tally, board: Board, settled: Squares) -> Squares {
-  (tally.guessed | (tally.crossed & board.layout.mirrors())) & ~settled
 }
 
 // Returns the squares that a route has settled, but not as the answer has them.

@@ -15,9 +15,8 @@ import ./marks { Marks }
 // The most that a beam may have, if it's to be listed.
 pub data Budget { routes: RouteCount, trials: Int }
 
-// `count` and `trials` are exact if they're within the budget. Otherwise the beam stays over it
-// until a square in `guessed` is settled, or a mirror is found in `crossed`.
-pub data Tally { count: Int = 0, trials: Int = 0, guessed: Squares = 0, crossed: Squares = 0 }
+// These are exact if they're within the budget. Otherwise counting may have stopped early.
+pub data Tally { count: Int = 0, trials: Int = 0 }
 
 pub inline fn Tally.is_within(self, budget: Budget) -> Bool {
   (@count <= budget.routes) & (@trials <= budget.trials)
@@ -53,12 +52,11 @@ inline fn rows_above(row: Line) -> Squares { grid.only(8 * row) - 1 }
 inline fn columns_before(column: Line) -> Squares { (grid.only(column) - 1) * first_column }
 inline fn lowest(squares: Squares) -> Squares { squares & (0 -% squares) }
 
-// Returns the squares that the leg can get to, up to and including the first mirror.
-inline fn Leg.reach(self, mirrors: Squares) -> Squares {
-  met = @ahead & mirrors
-  going_up = met ^ (met -% 1)
-  going_down = every_square <<% (63 - (met | 1).leading_zeros())
-  @ahead & (going_up ^ ((going_up ^ going_down) & @descending))
+// These return the squares that come no later than the first mirror, by rising or falling numbers.
+inline fn up_to_first(mirrors: Squares) -> Squares { mirrors ^ (mirrors -% 1) }
+
+inline fn down_to_first(mirrors: Squares) -> Squares {
+  u64.wrap(Int.min_value() >> (mirrors | 1).leading_zeros())
 }
 
 // Returns the leg's squares, up to and including this one.
@@ -68,14 +66,20 @@ inline fn Leg.up_to(self, square: Squares) -> Squares {
 
 // Where a leg can bounce: `open` has the unsettled squares in its reach, and `low` and `high` have
 // those and the mirror that ends it, by whether it would turn toward lower or higher squares.
-data Turns { reach: Squares, open: Squares, low: Squares, high: Squares }
+data Turns { open: Squares, low: Squares, high: Squares }
 
 inline fn Leg.turns(self, marks: Marks) -> Turns {
-  mirrors = marks.layout.mirrors()
-  reach = @reach(mirrors)
+  met = @ahead & marks.layout.mirrors()
+  (up, down) = (up_to_first(met), down_to_first(met))
+  turns_within(@ahead & (up ^ ((up ^ down) & @descending)), @descending, marks)
+}
+
+// `descending` has those squares of the reach that are reached by going down in number.
+inline fn turns_within(reach: Squares, descending: Squares, marks: Marks) -> Turns {
   open = reach & ~marks.settled
-  low = reach & (marks.layout.rising ^ (mirrors & @descending))
-  Turns { reach, open, low: open | low, high: open | ((reach & mirrors) ^ low) }
+  mirrors = reach & marks.layout.mirrors()
+  low = mirrors & (marks.layout.rising ^ descending)
+  Turns { open, low: open | low, high: open | (mirrors ^ low) }
 }
 
 // Returns the squares whose numbers are from one of these up to, but not including, the other.
@@ -107,8 +111,6 @@ pub inline fn of_two(clue: Clue, marks: Marks, budget: Budget, edit list: RouteL
       (near_turns.open | ((outward <<% distance) & ~marks.settled)).count_ones(),
       (far_turns.open | (inward & ~marks.settled)).count_ones(),
     ),
-    guessed: near.leg.ahead | far.leg.ahead,
-    crossed: between,
   }
 
   if (tally.count > 1) & tally.is_within(budget) {
@@ -128,44 +130,60 @@ pub inline fn of_two(clue: Clue, marks: Marks, budget: Budget, edit list: RouteL
   tally
 }
 
-// The routes of three bounces between a leg along a row and a leg along a column. A route is known
-// by its middle bounce, since the others are in line with that.
-data Corners { middles: Squares, row_trials: Int, column_trials: Int, guessed: Squares }
+// A row or a column, the lines on each side of it, and the squares of those that are in sight of
+// it.
+data View { is_row: Bool, line: Line, lower: Squares, higher: Squares, in_sight: Squares }
 
-inline fn corners(along_row: Leg, along_column: Leg, marks: Marks) -> Corners {
-  (row, column) = (along_row.line, along_column.line)
-  mirrors = marks.layout.mirrors()
-  above = rows_above(row)
-  below = ~(above | grid.line_mask(:east, row))
-  left = columns_before(column)
-  right = ~(left | grid.line_mask(:south, column))
-  sees_row = (above & ~shadow_up(mirrors & above)) | (below & ~shadow_down(mirrors & below))
-  sees_column = (left & ~shadow_left(mirrors & left)) | (right & ~shadow_right(mirrors & right))
-
-  row_turns = along_row.turns(marks)
-  column_turns = along_column.turns(marks)
-  from_row = sees_row
-    & ((columns_of(row_turns.low, row) & above) | (columns_of(row_turns.high, row) & below))
-  from_column = sees_column
-    & ((rows_of(column_turns.low, column) & left) | (rows_of(column_turns.high, column) & right))
-
-  // A middle mirror is rising above and to the left of where the lines cross, and opposite there.
-  open = ~marks.settled
-  usable = open | (mirrors & (marks.layout.rising ^ above ^ left))
-  row_seconds = from_row & (left | right) & open
-  column_seconds = from_column & (above | below) & open
-  row_thirds = from_row & usable & sees_column & rows_of(open, column)
-  column_thirds = from_column & usable & sees_row & columns_of(open, row)
-  Corners {
-    middles: from_row & from_column & usable,
-    row_trials: 2 * row_turns.open.count_ones()
-      + row_seconds.count_ones()
-      + row_thirds.count_ones(),
-    column_trials: 2 * column_turns.open.count_ones()
-      + column_seconds.count_ones()
-      + column_thirds.count_ones(),
-    guessed: from_row | from_column | ~(above | below) | ~(left | right),
+inline fn view_of(is_row: Bool, line: Line, mirrors: Squares) -> View {
+  lower = if is_row { rows_above(line) } else { columns_before(line) }
+  higher = ~(lower | line_at(is_row, line))
+  in_sight = if is_row {
+    (lower & ~shadow_up(mirrors & lower)) | (higher & ~shadow_down(mirrors & higher))
+  } else {
+    (lower & ~shadow_left(mirrors & lower)) | (higher & ~shadow_right(mirrors & higher))
   }
+
+  View { is_row, line, lower, higher, in_sight }
+}
+
+inline fn line_at(is_row: Bool, line: Line) -> Squares {
+  grid.line_mask(if is_row { :east } else { :south }, line)
+}
+
+// Returns the whole of each line that crosses this one at one of these squares.
+inline fn View.crossing_at(self, squares: Squares) -> Squares {
+  if @is_row {
+    ((squares >> (8 * @line)) & 0xff) *% first_column
+  } else {
+    ((squares >> @line) & first_column) *% 0xff
+  }
+}
+
+// Returns the squares that a beam on this line can get to with one bounce.
+inline fn View.after(self, turns: Turns) -> Squares {
+  @in_sight & ((@crossing_at(turns.low) & @lower) | (@crossing_at(turns.high) & @higher))
+}
+
+// Returns the squares that can turn a beam from one of two crossing lines toward the other. Such a
+// mirror is rising if it's lower than both lines or higher than both.
+inline fn usable_between(a: View, b: View, marks: Marks) -> Squares {
+  ~marks.settled | (marks.layout.mirrors() & (marks.layout.rising ^ a.lower ^ b.lower))
+}
+
+// Counts the trials for a beam's last three bounces. The first is tried with both slants, the
+// second only so as to head for the exit's line, and the third only on that line. `seconds` has the
+// squares that the first leads to, and `open` those where the third can be pencilled in.
+inline fn last_trials(
+  first: Turns,
+  seconds: Squares,
+  usable: Squares,
+  exit: View,
+  open: Squares,
+  marks: Marks,
+) -> Int {
+  2 * first.open.count_ones()
+    + (seconds & (exit.lower | exit.higher) & ~marks.settled).count_ones()
+    + (seconds & usable & exit.in_sight & exit.crossing_at(open)).count_ones()
 }
 
 // These return the squares that have one of the mirrors below them, above them, and so on.
@@ -194,151 +212,72 @@ inline fn shadow_right(mirrors: Squares) -> Squares {
   ~(stops ^ (stops -% first_column))
 }
 
-// Returns the whole of each column that has one of these squares in this row.
-inline fn columns_of(squares: Squares, row: Line) -> Squares {
-  ((squares >> (8 * row)) & 0xff) *% first_column
+// Adds a route's last three bounces to the marks, given the middle one. The others are in line with
+// that, on these two legs.
+inline fn with_corner(marks: Marks, along_row: Leg, along_column: Leg, square: Square) -> Marks {
+  middle = grid.only(square)
+  first = grid.only(grid.square_at(along_row.line, grid.column_of(square)))
+  third = grid.only(grid.square_at(grid.row_of(square), along_column.line))
+  (is_above, is_left) = (mask_if(middle < first), mask_if(middle < third))
+  path = along_row.up_to(first)
+    | (span(first, middle) & line_at(false, grid.column_of(square)))
+    | middle
+    | span(third, middle)
+    | along_column.up_to(third)
+  rising = (first & (is_above ^ along_row.descending))
+    | (middle & ~(is_above ^ is_left))
+    | (third & (is_left ^ along_column.descending))
+  marks.with_route(path, first | middle | third, rising)
 }
 
-inline fn rows_of(squares: Squares, column: Line) -> Squares {
-  ((squares >> column) & first_column) *% 0xff
-}
-
-// Adds the routes that have these middles to the list, from `start` on.
-inline fn list_corners(
-  along_row: Leg,
-  along_column: Leg,
-  marks: Marks,
-  middles: Squares,
-  edit list: RouteList,
-  start: Int,
-) {
-  var left = middles, at = start
-  while left != 0 {
-    square: Square = left.trailing_zeros()
-    middle = grid.only(square)
-    left ^= middle
-    first = grid.only(grid.square_at(along_row.line, grid.column_of(square)))
-    third = grid.only(grid.square_at(grid.row_of(square), along_column.line))
-    (is_above, is_left) = (mask_if(middle < first), mask_if(middle < third))
-    path = along_row.up_to(first)
-      | (span(first, middle) & grid.line_mask(:south, grid.column_of(square)))
-      | middle
-      | span(third, middle)
-      | along_column.up_to(third)
-    rising = (first & (is_above ^ along_row.descending))
-      | (middle & ~(is_above ^ is_left))
-      | (third & (is_left ^ along_column.descending))
-    list[at] = marks.with_route(path, first | middle | third, rising)
-    at += 1
-  }
-}
-
-// Does for a beam with three bounces what of_two does for one with two.
+// Does for a beam with three bounces what of_two does for one with two. One of its ends is on a row
+// and the other on a column, and a route is known by its middle bounce.
 pub inline fn of_three(clue: Clue, marks: Marks, budget: Budget, edit list: RouteList) -> Tally {
   enters_row = clue.entry.edge.is_horizontal()
   along_row = entrance_at(if enters_row { clue.entry } else { clue.exit }).leg
   along_column = entrance_at(if enters_row { clue.exit } else { clue.entry }).leg
-  found = corners(along_row, along_column, marks)
+  row = view_of(true, along_row.line, marks.layout.mirrors())
+  column = view_of(false, along_column.line, marks.layout.mirrors())
+  (row_turns, column_turns) = (along_row.turns(marks), along_column.turns(marks))
+  (from_row, from_column) = (row.after(row_turns), column.after(column_turns))
+  usable = usable_between(row, column, marks)
+  middles = from_row & from_column & usable
   tally = Tally {
-    count: found.middles.count_ones(),
-    trials: min(found.row_trials, found.column_trials),
-    guessed: found.guessed,
-    crossed: every_square,
+    count: middles.count_ones(),
+    trials: min(
+      last_trials(row_turns, from_row, usable, column, ~marks.settled, marks),
+      last_trials(column_turns, from_column, usable, row, ~marks.settled, marks),
+    ),
   }
 
   if (tally.count > 1) & tally.is_within(budget) {
-    list_corners(along_row, along_column, marks, found.middles, edit list, 0)
+    var at = 0
+    grid.for_each(middles, middle => {
+      list[at] = with_corner(marks, along_row, along_column, middle)
+      at += 1
+    })
   }
 
   tally
 }
 
-// The start of some routes, and the middles of their last three bounces.
-data Ending { marks: Marks, leg: Leg, middles: Squares }
+// Some routes that share all but their last four bounces. The first of those is on `square` of the
+// leg, and `middles` has each route's third.
+data Ending { marks: Marks, leg: Leg, square: Square, middles: Squares }
 
 // A walk along a beam from one end. It's scratch space, which is kept to save clearing it.
 pub type Walk {
   tally: Tally = Tally {},
   budget: Budget = Budget { routes: 1, trials: 0 },
   exit: Leg = no_leg,
-  endings: [Ending; most_routes + 1] =
-    [Ending { marks: Marks {}, leg: no_leg, middles: 0 }; most_routes + 1],
+  endings: [Ending; most_routes + 1] = [no_ending; most_routes + 1],
   ending_count: Int = 0,
 }
 
 const no_leg = Leg { ahead: 0, descending: 0, line: 0 }
+const no_ending = Ending { marks: Marks {}, leg: no_leg, square: 0, middles: 0 }
 
 pub fn Walk.new() -> Walk { Walk {} }
-
-// Surveys a beam with four or more bounces, from its entry alone.
-pub inline fn Walk.from_entry(
-  edit self,
-  clue: Clue,
-  marks: Marks,
-  budget: Budget,
-  edit list: RouteList,
-) -> Tally {
-  @tally = Tally { crossed: every_square }
-  @budget = budget
-  @exit = entrance_at(clue.exit).leg
-  @ending_count = 0
-  is_in_row = clue.entry.edge.is_horizontal()
-  if @follow(marks, entrance_at(clue.entry).leg, is_in_row, clue.bounces) and @tally.count > 1 {
-    exits_row = clue.exit.edge.is_horizontal()
-    var at = 0
-    for ending in @endings[..@ending_count] {
-      (along_row, along_column) = if exits_row { (@exit, ending.leg) } else { (ending.leg, @exit) }
-      list_corners(along_row, along_column, ending.marks, ending.middles, edit list, at)
-      at += ending.middles.count_ones()
-    }
-  }
-
-  @tally
-}
-
-// Follows a leg that has four or more bounces to go. Returns false once it's over the budget.
-fn Walk.follow(edit self, marks: Marks, leg: Leg, is_in_row: Bool, bounces: Size) -> Bool {
-  if is_in_row { @branch(marks, leg, true, bounces) } else { @branch(marks, leg, false, bounces) }
-}
-
-inline fn Walk.branch(edit self, marks: Marks, leg: Leg, is_in_row: Bool, bounces: Size) -> Bool {
-  turns = leg.turns(marks)
-  @tally.trials += 2 * turns.open.count_ones()
-  @tally.guessed |= turns.open
-  if @tally.trials > @budget.trials { return false }
-
-  var low = turns.low, high = turns.high
-  while low | high != 0 {
-    descending = mask_if(low != 0)
-    mirror = lowest(low | (high & ~descending))
-    low ^= mirror & descending
-    high ^= mirror & ~descending
-    square: Square = mirror.trailing_zeros() & 63
-    line = if is_in_row { grid.column_of(square) } else { grid.row_of(square) }
-    across = grid.line_mask(if is_in_row { :south } else { :east }, line)
-    onward = Leg { ahead: across & ~mirror & ~((mirror -% 1) ^ descending), descending, line }
-    guess = marks.with_route(leg.up_to(mirror), mirror, descending ^ leg.descending)
-    is_within = if bounces == 4 {
-      @finish(guess, onward, not is_in_row)
-    } else {
-      @follow(guess, onward, not is_in_row, bounces - 1)
-    }
-
-    if not is_within { return false }
-  }
-
-  true
-}
-
-inline fn Walk.finish(edit self, marks: Marks, leg: Leg, is_in_row: Bool) -> Bool {
-  found = if is_in_row { corners(leg, @exit, marks) } else { corners(@exit, leg, marks) }
-  @tally.count += found.middles.count_ones()
-  @tally.trials += if is_in_row { found.row_trials } else { found.column_trials }
-  @tally.guessed |= found.guessed
-  @endings[@ending_count] = Ending { marks, leg, middles: found.middles }
-  @ending_count += Int(found.middles != 0)
-  @tally.is_within(@budget)
-}
 
 // Surveys a beam with four or more bounces. With `is_exact`, the trials are those from the easier
 // end, and otherwise those from the first end that's within the budget.
@@ -350,14 +289,174 @@ pub inline fn Walk.of_many(
   edit list: RouteList,
   is_exact: Bool,
 ) -> Tally {
-  forward = @from_entry(clue, marks, budget, edit list)
+  // The end with fewer squares to try is likely to be the easier.
+  is_entry_easier = choices_at(clue.entry, marks) <= choices_at(clue.exit, marks)
+  (start, end) = if is_entry_easier { (clue.entry, clue.exit) } else { (clue.exit, clue.entry) }
+  forward = @between(start, end, clue.bounces, marks, budget, edit list)
   if forward.count > budget.routes or (forward.trials <= budget.trials and not is_exact) {
     return forward
   }
 
   to_beat = Budget { ..budget, trials: min(budget.trials, forward.trials - 1) }
-  reversed = Clue { ..clue, entry: clue.exit, exit: clue.entry }
-  backward = @from_entry(reversed, marks, to_beat, edit list)
-  if forward.trials <= budget.trials and backward.trials >= forward.trials { return forward }
-  Tally { ..backward, guessed: forward.guessed | backward.guessed }
+  backward = @between(end, start, clue.bounces, marks, to_beat, edit list)
+  if forward.trials <= budget.trials and backward.trials >= forward.trials {
+    forward
+  } else {
+    backward
+  }
+}
+
+inline fn choices_at(gate: Gate, marks: Marks) -> Int {
+  entrance_at(gate).leg.turns(marks).open.count_ones()
+}
+
+simd fn Walk.between(
+  edit self,
+  start: Gate,
+  end: Gate,
+  bounces: Size,
+  marks: Marks,
+  budget: Budget,
+  edit list: RouteList,
+) -> Tally {
+  @tally = Tally {}
+  @budget = budget
+  @exit = entrance_at(end).leg
+  @ending_count = 0
+  leg = entrance_at(start).leg
+  is_within = if start.edge.is_horizontal() {
+    @along_row(marks, leg, bounces)
+  } else {
+    @along_column(marks, leg, bounces)
+  }
+
+  if is_within and @tally.count > 1 {
+    if end.edge.is_horizontal() {
+      @list_routes(true, edit list)
+    } else {
+      @list_routes(false, edit list)
+    }
+  }
+
+  @tally
+}
+
+inline fn Walk.list_routes(self, ends_in_row: Bool, edit list: RouteList) {
+  var at = 0
+  for ending in @endings[..@ending_count] {
+    grid.for_each(ending.middles, middle => {
+      line = if ends_in_row { grid.row_of(middle) } else { grid.column_of(middle) }
+      (marks, onward) = bounced(
+        ending.marks,
+        ending.leg,
+        ends_in_row,
+        ending.square,
+        mask_if(line < ending.leg.line),
+      )
+      list[at] = if ends_in_row {
+        with_corner(marks, @exit, onward, middle)
+      } else {
+        with_corner(marks, onward, @exit, middle)
+      }
+
+      at += 1
+    })
+  }
+}
+
+// Returns the marks and the next leg after a bounce on this square.
+inline fn bounced(
+  marks: Marks,
+  leg: Leg,
+  is_in_row: Bool,
+  square: Square,
+  descending: u64,
+) -> (Marks, Leg) {
+  mirror = grid.only(square)
+  line = if is_in_row { grid.column_of(square) } else { grid.row_of(square) }
+  ahead = line_at(not is_in_row, line) & ~mirror & ~((mirror - 1) ^ descending)
+  (
+    marks.with_route(leg.up_to(mirror), mirror, descending ^ leg.descending),
+    Leg { ahead, descending, line },
+  )
+}
+
+// These follow a leg that has four or more bounces to go, and return false once it's over the
+// budget.
+simd fn Walk.along_row(edit self, marks: Marks, leg: Leg, bounces: Int) -> Bool {
+  @follow(marks, leg, true, bounces)
+}
+
+simd fn Walk.along_column(edit self, marks: Marks, leg: Leg, bounces: Int) -> Bool {
+  @follow(marks, leg, false, bounces)
+}
+
+inline fn Walk.follow(edit self, marks: Marks, leg: Leg, is_in_row: Bool, bounces: Int) -> Bool {
+  turns = leg.turns(marks)
+  @tally.trials += 2 * turns.open.count_ones()
+  if @tally.trials > @budget.trials { return false }
+  if bounces <= 4 { return @finish(marks, leg, is_in_row, turns) }
+
+  var low = turns.low, high = turns.high
+  while low | high != 0 {
+    descending = mask_if(low != 0)
+    mirror = lowest(low | (high & ~descending))
+    low ^= mirror & descending
+    high ^= mirror & ~descending
+    (guess, onward) = bounced(marks, leg, is_in_row, mirror.trailing_zeros() & 63, descending)
+    is_within = if is_in_row {
+      @along_column(guess, onward, bounces - 1)
+    } else {
+      @along_row(guess, onward, bounces - 1)
+    }
+
+    if not is_within { return false }
+  }
+
+  true
+}
+
+// Counts the last four bounces. The leg is parallel to the exit, and what's in sight of the exit's
+// line is the same wherever the leg bounces, since the next bounces are off that crossing line.
+inline fn Walk.finish(edit self, marks: Marks, leg: Leg, is_in_row: Bool, turns: Turns) -> Bool {
+  var left = turns.low | turns.high
+  if left == 0 { return true }
+  mirrors = marks.layout.mirrors()
+  exit = view_of(is_in_row, @exit.line, mirrors)
+  exit_turns = @exit.turns(marks)
+  var from_exit = exit.after(exit_turns), open = ~marks.settled
+  while left != 0 {
+    square: Square = left.trailing_zeros()
+    first = grid.only(square)
+    left &= left - 1
+    if leg.line == @exit.line {
+      // The last bounce can't be on a square that the leg has crossed, or have its mirror in the
+      // way.
+      open = ~(marks.settled | leg.up_to(first))
+      allowed = @exit.up_to(first) & ~leg.up_to(first)
+      from_exit = exit.after(exit_turns) & exit.crossing_at(allowed)
+    }
+
+    // Both slants of the first mirror are followed at once.
+    across = view_of(
+      not is_in_row,
+      if is_in_row { grid.column_of(square) } else { grid.row_of(square) },
+      mirrors,
+    )
+    line = line_at(not is_in_row, across.line)
+    lower = line & (first - 1) & mask_if(turns.low & first != 0)
+    higher = line & ~(first | (first - 1)) & mask_if(turns.high & first != 0)
+    reach = (lower & down_to_first(lower & mirrors)) | (higher & up_to_first(higher & mirrors))
+    second = turns_within(reach, lower, marks)
+    thirds = across.after(second)
+    usable = usable_between(across, exit, marks)
+    middles = thirds & usable & from_exit
+    @tally.count += middles.count_ones()
+    @tally.trials += last_trials(second, thirds, usable, exit, open, marks)
+    if not @tally.is_within(@budget) { return false }
+    @endings[@ending_count] = Ending { marks, leg, square, middles }
+    @ending_count += Int(middles != 0)
+  }
+
+  true
 }

@@ -31,13 +31,9 @@ fn compare(side: grid.Side, seed: u64) {
       expect tally.count == listed.all.size and tally.trials == listed.trials
       expect tally.count == 1
         or Set.of(list[..tally.count]) == Set.of(listed.all.map(route => route.with_empty(outside)))
-      continue
+    } else {
+      expect not tally.is_within(budget)
     }
-
-    // Settling the squares that it didn't depend on leaves it over the budget.
-    expect not tally.is_within(budget)
-    more = known | outside | ~(tally.guessed | (tally.crossed & answer.mirrors()))
-    expect not survey(clue, marks_of(answer, more), budget, edit list).is_within(budget)
   }
 }
 
