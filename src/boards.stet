@@ -30,11 +30,26 @@ pub inline fn for_each(set: Beams, visit: fn(Beam)) {
   }
 }
 
+// A gate, as a number: 16 if it's on a column, twice its line, and 1 if it's at the line's high
+// end. So of two ends, the lesser is the one on a row, or else the one on the lower line.
+pub type End = Int where 0 <= it < 32
+
+pub inline fn end_of(gate: Gate) -> End {
+  16 * Int(not gate.edge.is_horizontal()) + 2 * gate.line + Int(gate.edge is :east | :south)
+}
+
+pub inline fn gate_of(end: End) -> Gate {
+  Gate { edge: [Direction.west, :east, :north, :south][end / 16 * 2 + end % 2], line: end / 2 % 8 }
+}
+
+// A clue, with its gates as numbers.
+pub data Track { entry: End = 0, exit: End = 0, bounces: Size = 0 }
+
 // A beam's path has the squares that it crosses or bounces on, as if the grid were 8 by 8.
 pub type Board {
   pub readonly side: Side,
   pub readonly layout: Layout,
-  pub readonly clues: [Clue; most_beams] = [no_clue; most_beams],
+  pub readonly tracks: [Track; most_beams] = [Track {}; most_beams],
   pub readonly paths: [Squares; most_beams] = [0; most_beams],
   // The beams with at most one bounce, with two and with three.
   pub readonly short: Beams = 0,
@@ -42,23 +57,19 @@ pub type Board {
   pub readonly thrice: Beams = 0,
 }
 
-const no_gate = Gate { edge: :north, line: 0 }
-const no_clue = Clue { entry: no_gate, exit: no_gate, bounces: 0 }
-
 // The beams are in the order of beams.all_clues, until a mirror is added.
 pub fn Board.new(side: Side, layout: Layout) -> Board {
   var board = Board { side, layout }, exits: u32 = 0, beam = 0
   grid.for_each_gate(side, gate => {
-    if exits & bit_of(gate) != 0 { return }
-    board.trace(beam, gate)
-    exits |= bit_of(board.clues[beam].exit)
+    entry = end_of(gate)
+    if (exits >> entry) & 1 == 1 { return }
+    board.trace(beam, entry)
+    exits |= u32(1) << board.tracks[beam].exit
     beam += 1
   })
 
   board
 }
-
-inline fn bit_of(gate: Gate) -> u32 { u32(1) << (8 * Int(gate.edge) + gate.line) }
 
 pub inline fn Board.all_beams(self) -> Beams { u16.max_value() >> (most_beams - 2 * @side) }
 
@@ -85,9 +96,15 @@ pub inline fn Board.marks(self, settled: Squares) -> Marks {
   Marks { layout, settled }
 }
 
+pub inline fn Board.clue(self, beam: Beam) -> Clue {
+  track = @tracks[beam]
+  Clue { entry: gate_of(track.entry), exit: gate_of(track.exit), bounces: track.bounces }
+}
+
 pub fn Board.clues_of(self, set: Beams) -> List<Clue> {
   var clues = List<Clue>()
-  for_each(set, beam => clues.push(@clues[beam]))
+  clues.reserve(set.count_ones())
+  for_each(set, beam => clues.push(@clue(beam)))
   clues
 }
 
@@ -103,47 +120,49 @@ pub inline fn Board.try_mirror(
   one = if crossing == 0 { 0 } else { first_of(crossing) }
   other = if crossing == 0 { 0 } else { most_beams - 1 - crossing.leading_zeros() }
   (layout, short, twice, thrice) = (@layout, @short, @twice, @thrice)
-  (one_clue, one_path) = (@clues[one], @paths[one])
-  (other_clue, other_path) = (@clues[other], @paths[other])
+  (one_track, one_path) = (@tracks[one], @paths[one])
+  (other_track, other_path) = (@tracks[other], @paths[other])
 
   @layout = layout.with_mirror(square, slant)
-  @trace(other, one_clue.exit)
-  @trace(one, one_clue.entry)
+  @trace(other, one_track.exit)
+  @trace(one, one_track.entry)
   if is_wanted(self) { return true }
 
   (@layout, @short, @twice, @thrice) = (layout, short, twice, thrice)
-  (@clues[one], @paths[one]) = (one_clue, one_path)
-  (@clues[other], @paths[other]) = (other_clue, other_path)
+  (@tracks[one], @paths[one]) = (one_track, one_path)
+  (@tracks[other], @paths[other]) = (other_track, other_path)
   false
 }
 
-// The squares that are straight ahead of each square, at 64 times the heading plus the square.
+// A way is a number for where a beam is heading: 2 if it's along a column, and 1 if it's toward
+// lower squares. This has the squares that are straight ahead, at 64 times the way plus the square.
 const sights: [Squares; 256] = arrays.filled_by(at => {
-  heading = Direction.all[at / 64]
+  heading = [Direction.east, :west, :south, :north][at / 64]
   square = at % 64
   line = if heading.is_horizontal() { grid.row_of(square) } else { grid.column_of(square) }
   grid.line_mask(heading, line) & grid.beyond(square, heading)
 })
 
+const lines: [Squares; 32] =
+  arrays.filled_by(end => grid.line_mask(gate_of(end).edge, gate_of(end).line))
+
 // This is beams.trace with no branch for each direction, and it also finds the path.
-inline fn Board.trace(edit self, beam: Beam, entry: Gate) {
+inline fn Board.trace(edit self, beam: Beam, entry: End) {
   mirrors = @layout.mirrors()
-  var heading = Int(entry.edge) ^ 2, bounces = 0, path: Squares = 0
-  var square = grid.square_at(entry.line, entry.line)
-  var ahead = grid.line_mask(entry.edge, entry.line)
+  var way = entry / 16 * 2 + entry % 2, bounces = 0, path: Squares = 0
+  var square = 9 * (entry / 2 % 8), ahead = lines[entry]
   while ahead & mirrors != 0 {
-    // Going east or south, the first mirror is the lowest bit. Otherwise it's the highest.
+    // Toward lower squares, the first mirror is the highest bit. Otherwise it's the lowest.
     met = ahead & mirrors
-    is_ascending = (heading ^ (heading >> 1)) & 1
-    square = 63 - (met & ((0 -% met) | (u64(is_ascending) -% 1))).leading_zeros()
-    path |= ahead ^ sights[64 * heading + square]
-    heading ^= 1 + 2 * Int(grid.has(@layout.falling, square))
-    ahead = sights[64 * heading + square]
+    square = 63 - (met & ((0 -% met) | grid.mask_if(way & 1 == 1))).leading_zeros()
+    path |= ahead ^ sights[64 * way + square]
+    way ^= 2 + Int(grid.has(@layout.rising, square))
+    ahead = sights[64 * way + square]
     bounces += 1
   }
 
-  exit = Gate { edge: Direction.all[heading], line: (square >> (3 * (heading & 1))) & 7 }
-  @clues[beam] = Clue { entry, exit, bounces }
+  line = (square >> (3 - 3 * (way / 2))) & 7
+  @tracks[beam] = Track { entry, exit: way / 2 * 16 + 2 * line + 1 - way % 2, bounces }
   @paths[beam] = path | ahead
   @short = (@short & ~only(beam)) | (u16(Int(bounces < 2)) << beam)
   @twice = (@twice & ~only(beam)) | (u16(Int(bounces == 2)) << beam)

@@ -5,7 +5,7 @@ import ./plain
 fn check(board: Board) {
   var ends = Set<Gate>()
   for beam in 0..2 * board.side {
-    clue = board.clues[beam]
+    clue = board.clue(beam)
     expect clue == plain.trace(board.side, board.layout, clue.entry)
     ends.extend([clue.entry, clue.exit])
 

@@ -91,13 +91,13 @@ inline fn Solver.best_beam(edit self, edit round: Round, board: Board, limits: L
 
 // Surveys a beam, and ranks the hint that it gives by itself.
 simd fn Solver.offer_alone(edit self, edit round: Round, board: Board, beam: Beam, limits: Limits) {
-  (clue, marks, budget) = (board.clues[beam], board.marks(round.settled), budget_of(limits))
+  (track, marks, budget) = (board.tracks[beam], board.marks(round.settled), budget_of(limits))
   unsettled = board.paths[beam] & ~round.settled
-  tally = match clue.bounces {
+  tally = match track.bounces {
     0 | 1 => Tally { count: 1, trials: (unsettled & board.layout.mirrors()).count_ones() }
-    2 => surveys.of_two(clue, marks, budget, edit @lists[beam])
-    3 => surveys.of_three(clue, marks, budget, edit @lists[beam])
-    else => @walk.of_many(clue, marks, budget, edit @lists[beam], is_exact: true)
+    2 => surveys.of_two(track, marks, budget, edit @routes)
+    3 => surveys.of_three(track, marks, budget, edit @routes)
+    else => @walk.of_many(track, marks, budget, edit @routes, is_exact: true)
   }
 
   round.surveyed |= boards.only(beam)
@@ -107,15 +107,14 @@ simd fn Solver.offer_alone(edit self, edit round: Round, board: Board, beam: Bea
     return
   }
 
-  @counts[beam] = tally.count
   round.trials[beam] = tally.trials
   if tally.count == 1 {
-    @lists[beam][0] = board.marks(round.settled | unsettled)
+    _ = @listings[beam].fill(@routes, 0, board.layout, unsettled)
     round.offer(beam, unsettled, :only_route, tally.trials, none)
     return
   }
 
-  gain = @agreed(board, beam, round.settled) & unsettled
+  gain = @listings[beam].fill(@routes, tally.count, board.layout, unsettled)
   if gain == 0 and limits.hardest is :two_beams {
     round.ranks[beam] = rank_of(Method.two_beams.effort + tally.trials, unsettled, beam)
   } else {
@@ -132,10 +131,11 @@ simd fn Solver.offer_beside_others(
   limits: Limits,
 ) {
   round.offer(beam, 0, :two_beams, 0, none)
-  boards.for_each(round.unfinished & @rivals_of(board, beam), other => {
+  others = round.unfinished & board.beams_on(@listings[beam].doubts) & ~boards.only(beam)
+  boards.for_each(others, other => {
     if round.surveyed & boards.only(other) == 0 { @offer_alone(edit round, board, other, limits) }
     if round.unlisted & boards.only(other) != 0 { return }
-    gain = @agreed_beside(board, beam, other, round.settled) & ~round.settled
+    gain = @listings[beam].agreed_beside(@listings[other])
     trials = round.trials[beam] + round.trials[other]
     if rank_of(Method.two_beams.effort + trials, gain, beam) < round.ranks[beam] {
       round.offer(beam, gain, :two_beams, trials, other)

@@ -5,10 +5,9 @@
 //
 // Every grid is treated as 8 by 8. The marks of a smaller one must have the squares outside it
 // settled as empty, which changes no route and no count.
-import ./beams { Clue }
-import ./grid {
-  Direction, Gate, Layout, Line, Square, Squares, every_square, first_column, mask_if,
-}
+import arrays
+import ./boards { End, Track }
+import ./grid { Gate, Layout, Line, Square, Squares, every_square, first_column, mask_if }
 import ./hints { RouteCount, most_routes }
 import ./marks { Marks }
 
@@ -34,9 +33,8 @@ data Entrance { leg: Leg, lower: Squares, stride: Stride }
 
 type Stride = Int where 1 <= it <= 8
 
-const entrances: List<Entrance> = List.filled_by(32, at => {
-  edge = Direction.all[at / 8]
-  line = at % 8
+const entrances: [Entrance; 32] = arrays.filled_by(end => {
+  Gate { edge, line } = boards.gate_of(end)
   descending = if edge is :east | :south { every_square } else { 0 }
   leg = Leg { ahead: grid.line_mask(edge, line), descending, line }
   if edge.is_horizontal() {
@@ -46,7 +44,7 @@ const entrances: List<Entrance> = List.filled_by(32, at => {
   }
 })
 
-inline fn entrance_at(gate: Gate) -> Entrance { entrances[8 * Int(gate.edge) + gate.line] }
+inline fn is_on_row(end: End) -> Bool { end < 16 }
 
 inline fn rows_above(row: Line) -> Squares { grid.only(8 * row) - 1 }
 inline fn columns_before(column: Line) -> Squares { (grid.only(column) - 1) * first_column }
@@ -87,10 +85,9 @@ inline fn span(a: Squares, b: Squares) -> Squares { (a -% 1) ^ (b -% 1) }
 
 // Surveys a beam with two bounces. Its ends are on parallel lines, and each route steps straight
 // from one to the other. If it has several routes and is within the budget, they go in `list`.
-pub inline fn of_two(clue: Clue, marks: Marks, budget: Budget, edit list: RouteList) -> Tally {
-  is_entry_lower = clue.entry.line < clue.exit.line
-  near = entrance_at(if is_entry_lower { clue.entry } else { clue.exit })
-  far = entrance_at(if is_entry_lower { clue.exit } else { clue.entry })
+pub inline fn of_two(track: Track, marks: Marks, budget: Budget, edit list: RouteList) -> Tally {
+  near = entrances[min(track.entry, track.exit)]
+  far = entrances[max(track.entry, track.exit)]
   distance = ((far.leg.line - near.leg.line) * near.stride) & 63
   between = far.lower & ~(near.lower | near.leg.ahead)
 
@@ -105,6 +102,7 @@ pub inline fn of_two(clue: Clue, marks: Marks, budget: Budget, edit list: RouteL
   outward = near_turns.high & ~shadow
   inward = (far_turns.low >> distance) & ~shadow
   steps = outward & inward
+  if steps.count_ones() > budget.routes { return Tally { count: steps.count_ones() } }
   tally = Tally {
     count: steps.count_ones(),
     trials: min(
@@ -232,16 +230,16 @@ inline fn with_corner(marks: Marks, along_row: Leg, along_column: Leg, square: S
 
 // Does for a beam with three bounces what of_two does for one with two. One of its ends is on a row
 // and the other on a column, and a route is known by its middle bounce.
-pub inline fn of_three(clue: Clue, marks: Marks, budget: Budget, edit list: RouteList) -> Tally {
-  enters_row = clue.entry.edge.is_horizontal()
-  along_row = entrance_at(if enters_row { clue.entry } else { clue.exit }).leg
-  along_column = entrance_at(if enters_row { clue.exit } else { clue.entry }).leg
+pub inline fn of_three(track: Track, marks: Marks, budget: Budget, edit list: RouteList) -> Tally {
+  along_row = entrances[min(track.entry, track.exit)].leg
+  along_column = entrances[max(track.entry, track.exit)].leg
   row = view_of(true, along_row.line, marks.layout.mirrors())
   column = view_of(false, along_column.line, marks.layout.mirrors())
   (row_turns, column_turns) = (along_row.turns(marks), along_column.turns(marks))
   (from_row, from_column) = (row.after(row_turns), column.after(column_turns))
   usable = usable_between(row, column, marks)
   middles = from_row & from_column & usable
+  if middles.count_ones() > budget.routes { return Tally { count: middles.count_ones() } }
   tally = Tally {
     count: middles.count_ones(),
     trials: min(
@@ -283,22 +281,22 @@ pub fn Walk.new() -> Walk { Walk {} }
 // end, and otherwise those from the first end that's within the budget.
 pub inline fn Walk.of_many(
   edit self,
-  clue: Clue,
+  track: Track,
   marks: Marks,
   budget: Budget,
   edit list: RouteList,
   is_exact: Bool,
 ) -> Tally {
   // The end with fewer squares to try is likely to be the easier.
-  is_entry_easier = choices_at(clue.entry, marks) <= choices_at(clue.exit, marks)
-  (start, end) = if is_entry_easier { (clue.entry, clue.exit) } else { (clue.exit, clue.entry) }
-  forward = @between(start, end, clue.bounces, marks, budget, edit list)
+  is_entry_easier = choices_at(track.entry, marks) <= choices_at(track.exit, marks)
+  (start, end) = if is_entry_easier { (track.entry, track.exit) } else { (track.exit, track.entry) }
+  forward = @between(start, end, track.bounces, marks, budget, edit list)
   if forward.count > budget.routes or (forward.trials <= budget.trials and not is_exact) {
     return forward
   }
 
   to_beat = Budget { ..budget, trials: min(budget.trials, forward.trials - 1) }
-  backward = @between(end, start, clue.bounces, marks, to_beat, edit list)
+  backward = @between(end, start, track.bounces, marks, to_beat, edit list)
   if forward.trials <= budget.trials and backward.trials >= forward.trials {
     forward
   } else {
@@ -306,14 +304,14 @@ pub inline fn Walk.of_many(
   }
 }
 
-inline fn choices_at(gate: Gate, marks: Marks) -> Int {
-  entrance_at(gate).leg.turns(marks).open.count_ones()
+inline fn choices_at(end: End, marks: Marks) -> Int {
+  entrances[end].leg.turns(marks).open.count_ones()
 }
 
 simd fn Walk.between(
   edit self,
-  start: Gate,
-  end: Gate,
+  start: End,
+  end: End,
   bounces: Size,
   marks: Marks,
   budget: Budget,
@@ -321,21 +319,17 @@ simd fn Walk.between(
 ) -> Tally {
   @tally = Tally {}
   @budget = budget
-  @exit = entrance_at(end).leg
+  @exit = entrances[end].leg
   @ending_count = 0
-  leg = entrance_at(start).leg
-  is_within = if start.edge.is_horizontal() {
+  leg = entrances[start].leg
+  is_within = if is_on_row(start) {
     @along_row(marks, leg, bounces)
   } else {
     @along_column(marks, leg, bounces)
   }
 
   if is_within and @tally.count > 1 {
-    if end.edge.is_horizontal() {
-      @list_routes(true, edit list)
-    } else {
-      @list_routes(false, edit list)
-    }
+    if is_on_row(end) { @list_routes(true, edit list) } else { @list_routes(false, edit list) }
   }
 
   @tally

@@ -1,13 +1,20 @@
 import random
+import ./beams { Clue }
 import ./plain
 import ./routes
 
 fn survey(clue: Clue, marks: Marks, budget: Budget, edit list: RouteList) -> Tally {
   var walk = Walk.new()
+  track = Track {
+    entry: boards.end_of(clue.entry),
+    exit: boards.end_of(clue.exit),
+    bounces: clue.bounces,
+  }
+
   match clue.bounces {
-    2 => of_two(clue, marks, budget, edit list)
-    3 => of_three(clue, marks, budget, edit list)
-    else => walk.of_many(clue, marks, budget, edit list, is_exact: true)
+    2 => of_two(track, marks, budget, edit list)
+    3 => of_three(track, marks, budget, edit list)
+    else => walk.of_many(track, marks, budget, edit list, is_exact: true)
   }
 }
 
