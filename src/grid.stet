@@ -59,32 +59,22 @@ pub inline fn all_squares(side: Side) -> Squares {
   (first_row >> (8 - side)) * (first_column >> (8 * (8 - side)))
 }
 
-pub table Direction.opposite(self) -> Direction {
-  :north => :south
-  :east  => :west
-  :south => :north
-  :west  => :east
-}
+pub inline fn Direction.opposite(self) -> Direction { Direction.all[Int(self) ^ 2] }
 
-pub inline fn Direction.is_horizontal(self) -> Bool { self is :east | :west }
+pub inline fn Direction.is_horizontal(self) -> Bool { Int(self) & 1 == 1 }
 
-// Whether the squares' numbers go up in this direction.
-inline fn Direction.is_ascending(self) -> Bool { self is :east | :south }
+// Has every bit set if the squares' numbers go down in this direction, and none if they go up.
+inline fn Direction.descending(self) -> Squares { u64(((Int(self) + 1) >> 1) & 1) -% 1 }
 
-pub table reflect(heading: Direction, slant: Slant) -> Direction {
-  :north | :rising  => :east
-  :east  | :rising  => :north
-  :south | :rising  => :west
-  :west  | :rising  => :south
-  :north | :falling => :west
-  :east  | :falling => :south
-  :south | :falling => :east
-  :west  | :falling => :north
+// A rising mirror swaps north with east and south with west. A falling one swaps the other pairs.
+pub inline fn reflect(heading: Direction, slant: Slant) -> Direction {
+  Direction.all[Int(heading) ^ (1 + 2 * Int(slant))]
 }
 
 // Returns the mask of the row or the column that runs in this direction.
 pub inline fn line_mask(direction: Direction, line: Line) -> Squares {
-  if direction.is_horizontal() { first_row << (8 * line) } else { first_column << line }
+  is_row = mask_if(direction.is_horizontal())
+  ((first_row << (8 * line)) & is_row) | ((first_column << line) & ~is_row)
 }
 
 pub inline fn Layout.mirrors(self) -> Squares { @rising | @falling }
@@ -92,13 +82,14 @@ pub fn Layout.mirror_count(self) -> Int { @mirrors().count_ones() }
 
 // The square has to hold a mirror.
 pub inline fn Layout.slant_at(self, square: Square) -> Slant {
-  if has(@rising, square) { :rising } else { :falling }
+  Slant.all[Int(not has(@rising, square))]
 }
 
 pub inline fn Layout.with_mirror(self, square: Square, slant: Slant) -> Layout {
-  match slant {
-    :rising => Layout { ..self, rising: @rising | only(square) }
-    :falling => Layout { ..self, falling: @falling | only(square) }
+  is_rising = mask_if(slant is :rising)
+  Layout {
+    rising: @rising | (only(square) & is_rising),
+    falling: @falling | (only(square) & ~is_rising),
   }
 }
 
@@ -115,7 +106,7 @@ pub inline fn Ray.bounced(self, grid: Squares, square: Square, slant: Slant) -> 
   } by bits
 
   heading = reflect(@heading, slant)
-  line = if heading.is_horizontal() { row_of(square) } else { column_of(square) }
+  line = (square >> (3 * Int(heading.is_horizontal()))) & 7
   Ray { heading, line, ahead: grid & line_mask(heading, line) & beyond(square, heading) }
 }
 
@@ -130,7 +121,7 @@ pub inline fn Ray.first_of(self, squares: Squares) -> Square? {
 
   met = @ahead & squares
   if met == 0 { return none }
-  if @heading.is_ascending() { met.trailing_zeros() } else { 63 - met.leading_zeros() }
+  63 - (met & ((0 -% met) | @heading.descending())).leading_zeros()
 }
 
 // Returns the squares that the ray crosses on its way to this one.
@@ -147,7 +138,7 @@ pub inline fn Ray.exit(self) -> Gate { Gate { edge: @heading, line: @line } }
 
 // Within the square's own row or column, these are the squares that come after it.
 pub inline fn beyond(square: Square, heading: Direction) -> Squares {
-  if heading.is_ascending() { ~u64(1) <<% square } else { only(square) - 1 }
+  ~only(square) & ~((only(square) - 1) ^ heading.descending())
 }
 
 // Whether a beam along their line reaches `square` later than `other`.

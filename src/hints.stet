@@ -54,17 +54,20 @@ pub fn Hint.blocked(self) -> u8 {
   bits
 }
 
-// The beams that a hint is about, by their places among the clues.
-pub data Step { beam: Size, other: Size? }
+// The beams that a hint is about, by their places among the clues. Listing one of them is given up
+// after `max_trials`, so a tight number saves the work of starting from the harder end.
+pub data Step { beam: Size, other: Size?, max_trials: Effort }
 
 // Works out what each step shows. Returns none unless every step is within the limits and settles
 // something new, and together they settle every square.
 pub fn work_out(side: Side, clues: [Clue], steps: [Step], limits: Limits) -> List<Hint>? {
   var hints = List<Hint>(), marks = Marks {}
+  hints.reserve(steps.size)
   for step in steps {
-    choices = try choices_of(side, clues, step.beam, marks, limits)
+    tighter = Limits { ..limits, max_trials: min(limits.max_trials, step.max_trials) }
+    choices = try choices_of(side, clues, step.beam, marks, tighter)
     other = if step.other is some(beam) {
-      try choices_of(side, clues, beam, marks, limits)
+      try choices_of(side, clues, beam, marks, tighter)
     } else {
       none
     }

@@ -77,19 +77,19 @@ test "clues with several answers can't be solved" {
 
 test "clues that contradict each other can't be solved" {
   crossed = beams.all_clues(2, Layout {})[..1] + beams.all_clues(2, plain.layout(`/. ..`))[..1]
-  steps = each([0, 1], [1, 0]).map(beam => Step { beam, other: none })
+  steps = each([0, 1], [1, 0]).map(beam => Step { beam, other: none, max_trials: 40 })
   expect work_out(2, crossed, steps, generous) is none
 }
 
 test "steps that stop short, settle nothing or ask too much are refused" {
   // The first three beams go down the columns of an empty grid.
   clues = beams.all_clues(3, Layout {})
-  steps = [0, 1, 2].map(beam => Step { beam, other: none })
+  steps = [0, 1, 2].map(beam => Step { beam, other: none, max_trials: 40 })
   expect work_out(3, clues, steps, generous)?.size == 3
   expect work_out(3, clues, steps[..2], generous) is none
   expect work_out(3, clues, steps[..1] + steps, generous) is none
 
-  compared = steps[..2] + [Step { beam: 2, other: 3 }]
+  compared = steps[..2] + [Step { beam: 2, other: 3, max_trials: 40 }]
   expect work_out(3, clues, compared, generous)?.size == 3
   expect work_out(3, clues, compared, Limits { ..generous, hardest: :shared_squares }) is none
 }

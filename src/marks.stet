@@ -43,7 +43,7 @@ pub fn Marks.shared_with(self, other: Marks) -> Marks {
 }
 
 // Whether there's a square that both have settled, and in different ways.
-pub fn Marks.clashes_with(self, other: Marks) -> Bool {
+pub inline fn Marks.clashes_with(self, other: Marks) -> Bool {
   // Marks that clash can't both be right.
   claim every layout: Layout {
     if @allows(layout) and other.allows(layout) { not result }

@@ -6,7 +6,7 @@ import ./grid { Layout, Side, Slant }
 import ./hints { Choices, Hint, Limits, Method }
 import ./levels { Level }
 import ./marks { Marks }
-import ./routes
+import ./plain_routes
 
 pub data Setting { clues: List<Clue>, answer: Layout, hints: List<Hint>, score: Int }
 
@@ -67,7 +67,7 @@ pub fn solve(side: Side, clues: [Clue], limits: Limits) -> List<Hint>? {
 fn short_lists(side: Side, clues: [Clue], marks: Marks, limits: Limits) -> List<Choices> {
   var lists = List<Choices>()
   for beam, clue in clues {
-    found = routes.find(side, clue, marks, limits.max_trials) else continue
+    found = plain_routes.find(side, clue, marks, limits.max_trials) else continue
     is_finished = found.all.size == 1 and found.all[0] == marks
     if found.all.size <= limits.max_routes and not is_finished {
       lists.push(Choices { beam, routes: found })

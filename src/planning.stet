@@ -44,6 +44,7 @@ pub simd fn Solver.plan(edit self, board: Board, shown: Beams, limits: Limits) -
     plan.steps.push(Step {
       beam: place_of(beam, shown),
       other: offer.other.map(other => place_of(other, shown)),
+      max_trials: max(offer.effort - offer.method.effort, 1),
     })
 
     plan.score += offer.effort

@@ -21,30 +21,34 @@ pub fn find(side: Side, clue: Clue, marks: Marks, max_trials: Size) -> Routes? {
 }
 
 fn find_from_entry(side: Side, clue: Clue, marks: Marks, max_trials: Size) -> Routes? {
-  walk = Walk { squares: grid.all_squares(side), exit: clue.exit, max_trials }
+  exit_line = grid.line_mask(clue.exit.edge, clue.exit.line)
+  walk = Walk { squares: grid.all_squares(side), exit: clue.exit, exit_line, max_trials }
   var routes = Routes {}
   walk.follow(edit routes, marks, Ray.entering(walk.squares, clue.entry), clue.bounces)
   if routes.trials > max_trials { none } else { routes }
 }
 
-type Walk { squares: Squares, exit: Gate, max_trials: Size }
+type Walk { squares: Squares, exit: Gate, exit_line: Squares, max_trials: Size }
 
 // Adds the routes on which this ray reaches the exit after this many more bounces.
-fn Walk.follow(self, edit routes: Routes, marks: Marks, ray: Ray, bounces: Size) {
-  mirror = ray.first_of(marks.layout.mirrors())
-  if bounces == 0 {
-    if mirror is none and ray.exit() == @exit { routes.all.push(marks.with_empty(ray.ahead)) }
-
-    return
+inline fn Walk.follow(self, edit routes: Routes, marks: Marks, ray: Ray, bounces: Size) {
+  match bounces {
+    0 => @leave(edit routes, marks, ray)
+    1 => @last_bounce(edit routes, marks, ray)
+    else => @next_bounce(edit routes, marks, ray, bounces)
   }
+}
 
+simd fn Walk.next_bounce(self, edit routes: Routes, marks: Marks, ray: Ray, bounces: Size) {
+  mirror = ray.first_of(marks.layout.mirrors())
   reach = if mirror is some(square) { ray.before(square) } else { ray.ahead }
   var open = reach & ~marks.settled
   while ray.first_of(open) is some(square) {
     open ^= grid.only(square)
     for slant in Slant.all {
+      // A solver would see at a glance if the last bounce can't be in line with the exit.
       onward = ray.bounced(@squares, square, slant)
-      if @is_plainly_lost(onward, bounces - 1) { continue }
+      if bounces == 2 and onward.ahead & @exit_line == 0 { continue }
       routes.trials += 1
       if routes.trials > @max_trials { return }
       guess = marks.with_empty(ray.before(square)).with_mirror(square, slant)
@@ -58,11 +62,20 @@ fn Walk.follow(self, edit routes: Routes, marks: Marks, ray: Ray, bounces: Size)
   }
 }
 
-// Whether a solver would see at a glance that the ray can't reach the exit, and so not try it.
-inline fn Walk.is_plainly_lost(self, ray: Ray, bounces: Size) -> Bool {
-  match bounces {
-    0 => ray.exit() != @exit
-    1 => ray.ahead & grid.line_mask(@exit.edge, @exit.line) == 0
-    else => false
+// A solver would only try the last mirror where it sends the beam toward the exit.
+inline fn Walk.last_bounce(self, edit routes: Routes, marks: Marks, ray: Ray) {
+  square = ray.first_of(@exit_line | marks.layout.mirrors()) else return
+  is_open = not grid.has(marks.settled, square)
+  slant = Slant.all[Int(grid.reflect(ray.heading, :rising) != @exit.edge)]
+  guess = marks.with_empty(ray.before(square)).with_mirror(square, slant)
+  onward = ray.bounced(@squares, square, slant)
+  if (onward.exit() != @exit) | guess.clashes_with(marks) { return }
+  routes.trials += Int(is_open)
+  @leave(edit routes, guess, onward)
+}
+
+inline fn Walk.leave(self, edit routes: Routes, marks: Marks, ray: Ray) {
+  if ray.ahead & marks.layout.mirrors() == 0 and ray.exit() == @exit {
+    routes.all.push(marks.with_empty(ray.ahead))
   }
 }

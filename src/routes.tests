@@ -1,4 +1,5 @@
 import ./plain
+import ./plain_routes
 
 const unlimited = 1 << 40
 
@@ -45,5 +46,22 @@ test "the work is counted from the easier end" (side: Side, seed: u64, known: u6
   for clue in beams.all_clues(side, answer) {
     reversed = Clue { ..clue, entry: clue.exit, exit: clue.entry }
     expect find(side, clue, marks, 30)?.trials == find(side, reversed, marks, 30)?.trials
+  }
+}
+
+test "the routes, their order and the trials are the plain version's, even for a wrong clue" (
+  side: Side,
+  seed: u64,
+  known: u64,
+  extra_bounces: Bool,
+  max_trials: u8,
+) {
+  answer = plain.random_layout(side, seed)
+  settled = known.rotate_left(Int(seed % 64)) & grid.all_squares(side)
+  layout = grid.Layout { rising: answer.rising & settled, falling: answer.falling & settled }
+  marks = Marks { layout, settled }
+  for right in beams.all_clues(side, answer) {
+    clue = Clue { ..right, bounces: right.bounces + Int(extra_bounces) }
+    expect find(side, clue, marks, max_trials) == plain_routes.find(side, clue, marks, max_trials)
   }
 }

@@ -4,7 +4,7 @@
 // kind of mirror and with none, and a beam that leaves by the right gate hands its marks on to the
 // next beam. So the branches never overlap, and between them they cover every layout.
 import ./beams { Clue }
-import ./grid { Layout, Ray, Side, Slant, Squares }
+import ./grid { Layout, Ray, Side, Slant, Square, Squares }
 import ./marks { Marks }
 
 pub type Answers = no_answer | one(Layout) | several
@@ -20,7 +20,8 @@ pub fn find_answers(side: Side, clues: [Clue]) -> Answers {
 }
 
 // Looks for the answers that have these marks and fit these remaining clues.
-fn Search.start_beam(edit self, clues: [Clue], marks: Marks) {
+simd fn Search.start_beam(edit self, clues: [Clue], marks: Marks) {
+  if @answers is :several { return }
   if clues.first() is some(clue) {
     return @follow(clues, marks, Ray.entering(@squares, clue.entry), clue.bounces)
   }
@@ -31,32 +32,49 @@ fn Search.start_beam(edit self, clues: [Clue], marks: Marks) {
 }
 
 // Carries on with the first clue's beam, which has to bounce this many more times.
-fn Search.follow(edit self, clues: [Clue], marks: Marks, ray: Ray, bounces: Size) {
-  if @answers is :several { return }
-  exit = clues[0].exit
+simd fn Search.follow(edit self, clues: [Clue], marks: Marks, ray: Ray, bounces: Size) {
+  if bounces < 2 { return @leave(clues, marks, ray, bounces) }
   mirror = ray.first_of(marks.layout.mirrors())
+  reach = if mirror is some(square) { ray.before(square) } else { ray.ahead }
+  grid.for_each(reach & ~marks.settled, square => {
+    for slant in Slant.all {
+      guess = marks.with_empty(ray.before(square)).with_mirror(square, slant)
+      @go_on(clues, guess, ray.bounced(@squares, square, slant), bounces - 1)
+    }
+  })
+
+  if mirror is some(square) {
+    onward = ray.bounced(@squares, square, marks.layout.slant_at(square))
+    @go_on(clues, marks.with_empty(reach), onward, bounces - 1)
+  }
+}
+
+inline fn Search.go_on(edit self, clues: [Clue], marks: Marks, ray: Ray, bounces: Size) {
+  if bounces == 1 {
+    @leave(clues, marks, ray, 1)
+  } else if @answers is not :several {
+    @follow(clues, marks, ray, bounces)
+  }
+}
+
+// With one bounce left or none, a beam has at most one way to its exit.
+inline fn Search.leave(edit self, clues: [Clue], marks: Marks, ray: Ray, bounces: Size) {
+  exit = clues[0].exit
+  mirrors = marks.layout.mirrors()
   if bounces == 0 {
-    if mirror is none and ray.exit() == exit {
+    if ray.ahead & mirrors == 0 and ray.exit() == exit {
       @start_beam(clues[1..], marks.with_empty(ray.ahead))
     }
 
     return
   }
 
-  // The last bounce has to be in line with the exit.
-  allowed = if bounces == 1 { grid.line_mask(exit.edge, exit.line) } else { @squares }
-  reach = if mirror is some(square) { ray.before(square) } else { ray.ahead }
-  var open = reach & allowed & ~marks.settled
-  while ray.first_of(open) is some(square) {
-    open ^= grid.only(square)
-    for slant in Slant.all {
-      guess = marks.with_empty(ray.before(square)).with_mirror(square, slant)
-      @follow(clues, guess, ray.bounced(@squares, square, slant), bounces - 1)
-    }
-  }
-
-  if mirror is some(square) {
-    onward = ray.bounced(@squares, square, marks.layout.slant_at(square))
-    @follow(clues, marks.with_empty(reach), onward, bounces - 1)
-  }
+  // The last bounce is where the ray crosses the exit's line.
+  crossing = ray.ahead & grid.line_mask(exit.edge, exit.line)
+  if crossing == 0 or ray.heading.is_horizontal() == exit.edge.is_horizontal() { return }
+  square: Square = crossing.trailing_zeros()
+  slant = Slant.all[Int(grid.reflect(ray.heading, :rising) != exit.edge)]
+  crossed = ray.before(square) | ray.bounced(@squares, square, slant).ahead
+  guess = marks.with_empty(crossed).with_mirror(square, slant)
+  if (crossed & mirrors == 0) & (not guess.clashes_with(marks)) { @start_beam(clues[1..], guess) }
 }

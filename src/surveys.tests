@@ -1,7 +1,7 @@
 import random
 import ./beams { Clue }
 import ./plain
-import ./routes
+import ./plain_routes
 
 fn survey(clue: Clue, marks: Marks, budget: Budget, edit list: RouteList) -> Tally {
   var walk = Walk.new()
@@ -33,7 +33,7 @@ fn compare(side: grid.Side, seed: u64) {
   budget = Budget { routes: rng.between(1, most_routes), trials: rng.below(60) }
   for clue in beams.all_clues(side, answer).filter(clue => clue.bounces >= 2) {
     tally = survey(clue, marks_of(answer, known | outside), budget, edit list)
-    found = routes.find(side, clue, marks_of(answer, known & ~outside), budget.trials)
+    found = plain_routes.find(side, clue, marks_of(answer, known & ~outside), budget.trials)
     if found is some(listed) and listed.all.size <= budget.routes {
       expect tally.count == listed.all.size and tally.trials == listed.trials
       expect tally.count == 1
