@@ -56,6 +56,8 @@ pub fn try_to_set(level: Level, edit rng: Rng) -> Puzzle? {
   Puzzle.from_plan(level.side, board.clues_of(shown), plan, level.limits())
 }
 
+const empty_boards: List<Board> = Level.all.map(level => Board.new(level.side, Layout {}))
+
 // Adds mirrors one at a time, and keeps those that leave the layout solvable. On the largest grid,
 // fewer than one in a hundred layouts that are scattered all at once can be solved by hand.
 simd fn grow_layout(level: Level, edit solver: Solver, edit rng: Rng) -> Layout? {
@@ -71,7 +73,7 @@ simd fn grow_layout(level: Level, edit solver: Solver, edit rng: Rng) -> Layout?
   rng.shuffle(edit squares[..side * side])
 
   limits = level.limits()
-  var board = Board.new(side, Layout {}), placed = 0
+  var board = empty_boards[Int(level)], placed = 0
   for at, square in squares[..side * side] {
     if placed == wanted or placed + side * side - at < level.min_mirrors { break }
     is_kept = board.try_mirror(square, Slant.all[rng.below(2)], larger => {
