@@ -24,82 +24,85 @@ fn Part.title(self) -> Str {
   }
 }
 
-// A piece has this many puzzles' entries in one section.
-const piece_size = 32
+// A piece ends with the first entry that takes it this many pages on. Pieces of one small size
+// reuse each other's memory, and are still large enough to be worth a write.
+const piece_pages = 8
 
-// `starts` has the page on which each entry begins, counted from the section's first. `places` has
-// where each piece begins, and then where the last one ends.
-data Measures { starts: List<u32>, places: List<Place> }
+// A run of entries in the part with this index, and the places where it begins and ends.
+data Piece { part: Size, first: Size, end: Size, from: Place, to: Place }
 
-fn Measures.page_count(self) -> Size { @places[@places.size - 1].page + 1 }
+// `starts` has the page on which each entry begins, counted from the section's first.
+data Measures { starts: List<u32>, pieces: List<Piece>, page_count: Size }
 
-// `first_pages` and `measures` have an item for each part.
+// `first_pages` and `starts` have an item for each part.
 pub type Booklet {
   collection: Collection,
   opening: Text,
-  first_pages: List<Size>,
-  measures: List<Measures>,
+  first_pages: List<Size> = [],
+  starts: List<List<u32>> = [],
+  pieces: List<Piece> = [],
 }
 
 // `recipe` is the command that prints the same booklet again.
 pub fn Booklet.new(take collection: Collection, recipe: Str) -> Booklet {
-  var opening = "", page = 1, first_pages = List<Size>()
-  for section in introduction.sections(recipe) {
-    opening.add(section.text)
-    page += section.page_count
+  sections = introduction.sections(recipe)
+  var book = Booklet { collection, opening: sections.map(section => section.text).join("") }
+  var page = 1 + sections.sum(section => section.page_count)
+  for measures in take parallel.filled_by(
+    parts.size,
+    index => measure(index, book.collection.puzzles),
+  ) {
+    book.first_pages.push(page)
+    page += measures.page_count
+    book.pieces.extend(measures.pieces)
+    book.starts.push(take measures.starts)
   }
 
-  measures = parallel.map(parts, part => measure(part, collection.puzzles))
-  for measured in measures {
-    first_pages.push(page)
-    page += measured.page_count()
-  }
-
-  Booklet { collection, opening, first_pages, measures }
+  book
 }
 
 // A puzzle's grid comes after its grade, its page references and a blank line.
 const lines_above_grid = 3
 
-fn measure(part: Part, all: [Puzzle]) -> Measures {
-  var measures = Measures { starts: [], places: [] }, place = Place {}, scratch = Paragraph.new()
-  measures.starts.reserve(all.size)
+fn measure(index: Size, all: [Puzzle]) -> Measures {
+  var starts = List.filled(all.size, u32(0)), pieces = List<Piece>(), scratch = Paragraph.new()
+  var place = Place {}, first = 0, from = Place {}
   for at, puzzle in all {
-    if at % piece_size == 0 { measures.places.push(place) }
-    match part {
+    match parts[index] {
       :puzzles => place.pass(lines_above_grid + drawing.grid_height(puzzle.side), true)
       :answers => place.pass(drawing.answer_height(puzzle.side), true)
       :hints(stage) => wording.for_each_hint(puzzle, stage, edit scratch, (step, paragraph) => {
         place.pass(paragraph.height, step == 0)
-        if step == 0 { measures.starts.push(u32(place.page)) }
+        if step == 0 { starts[at] = u32(place.page) }
       })
     }
 
-    if part is not :hints(_) { measures.starts.push(u32(place.page)) }
+    if parts[index] is not :hints(_) { starts[at] = u32(place.page) }
+    if place.page - from.page >= piece_pages or at == all.size - 1 {
+      pieces.push(Piece { part: index, first, end: at + 1, from, to: place })
+      (first, from) = (at + 1, place)
+    }
   }
 
-  measures.places.push(place)
-  measures
+  Measures { starts, pieces, page_count: place.page + 1 }
 }
 
-fn Booklet.pieces_per_part(self) -> Size { @collection.puzzles.size.ceil_div(piece_size) }
+pub fn Booklet.piece_count(self) -> Size { 1 + @pieces.size }
 
-pub fn Booklet.piece_count(self) -> Size { 1 + parts.size * @pieces_per_part() }
+// Lines average little more than half of the page's width, so a piece seldom outgrows this.
+const piece_bytes = piece_pages * pages.height * pages.width * 3 / 4
 
 // The booklet's text is that of its pieces, in order.
 pub fn Booklet.piece(self, number: Size) -> Text {
   require number < @piece_count()
 
   if number == 0 { return @opening }
-  (index, piece) = ((number - 1) / @pieces_per_part(), (number - 1) % @pieces_per_part())
-  (part, places) = (parts[index], @measures[index].places)
-
-  // Lines average about half of the page's width.
-  room = (places[piece + 1].page - places[piece].page + 1) * pages.height * pages.width / 2
-  var printer = Printer.new(part.title(), @first_pages[index], places[piece], room)
+  piece = @pieces[number - 1]
+  part = parts[piece.part]
+  var printer = Printer.new(part.title(), @first_pages[piece.part], piece.from, piece_bytes)
   var out = Paragraph.new(), heading = ""
   all = @collection.puzzles
-  for at in piece * piece_size..min((piece + 1) * piece_size, all.size) {
+  for at in piece.first..piece.end {
     heading.clear()
     heading.add("PUZZLE {at + 1}")
     if part is :hints(stage) {
@@ -118,7 +121,7 @@ pub fn Booklet.piece(self, number: Size) -> Text {
     }
   }
 
-  if printer.place != places[piece + 1] { panic("a piece doesn't end where it was measured to") }
+  if printer.place != piece.to { panic("a piece doesn't end where it was measured to") }
   printer.finish()
 }
 
@@ -140,5 +143,5 @@ fn Booklet.add_puzzle(self, edit out: Paragraph, at: Size) {
 
 // Returns the page on which a puzzle's entry begins, in the part with this index.
 fn Booklet.page_of(self, index: Size, puzzle: Size) -> Int {
-  @first_pages[index] + @measures[index].starts[puzzle]
+  @first_pages[index] + @starts[index][puzzle]
 }

@@ -180,5 +180,6 @@ test "so does one whose hints run over many pages" {
 
 test "so does one whose sections are printed in several pieces" {
   set_time_limit(120s)
-  check_booklet(each(piece_size, piece_size + 1, 2 * piece_size + 3), [:easy, :medium], 6)
+  expect Booklet(collection.gather(67, [:easy, :medium], 6), "").piece_count() > 10
+  check_booklet(each(32, 33, 67), [:easy, :medium], 6)
 }
