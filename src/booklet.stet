@@ -26,7 +26,7 @@ fn Part.title(self) -> Str {
 
 // A piece ends with the first entry that takes it this many pages on. Pieces of one small size
 // reuse each other's memory, and are still large enough to be worth a write.
-const piece_pages = 8
+const piece_pages = 16
 
 // A run of entries in the part with this index, and the places where it begins and ends.
 data Piece { part: Size, first: Size, end: Size, from: Place, to: Place }
@@ -71,8 +71,8 @@ fn measure(index: Size, all: [Puzzle]) -> Measures {
     match parts[index] {
       :puzzles => place.pass(lines_above_grid + drawing.grid_height(puzzle.side), true)
       :answers => place.pass(drawing.answer_height(puzzle.side), true)
-      :hints(stage) => wording.for_each_hint(puzzle, stage, edit scratch, (step, paragraph) => {
-        place.pass(paragraph.height, step == 0)
+      :hints(stage) => wording.for_each_height(puzzle, stage, edit scratch, (step, height) => {
+        place.pass(height, step == 0)
         if step == 0 { starts[at] = u32(place.page) }
       })
     }

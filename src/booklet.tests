@@ -180,6 +180,6 @@ test "so does one whose hints run over many pages" {
 
 test "so does one whose sections are printed in several pieces" {
   set_time_limit(120s)
-  expect Booklet(collection.gather(67, [:easy, :medium], 6), "").piece_count() > 10
+  expect Booklet(collection.gather(67, [:easy, :medium], 6), "").piece_count() > 6
   check_booklet(each(32, 33, 67), [:easy, :medium], 6)
 }

@@ -20,20 +20,58 @@ pub inline fn for_each_hint(
   visit: fn(Size, Paragraph),
 ) {
   puzzle.script.for_each_hint((at, hint) => {
-    out.clear()
-    lead = numbers[at]
-    match stage {
-      :beam => add_step(edit out, lead, (edit text) => which_beam(edit text, hint))
-      :routes => where_it_can_go(edit out, hint, lead)
-      :marks => add_step(
-        edit out,
-        lead,
-        (edit text) => what_to_write(edit text, hint.settles, puzzle.answer),
-      )
-    }
-
+    write_hint(edit out, puzzle, stage, at, hint)
     visit(at, out)
   })
+}
+
+// Visits the heights of the same paragraphs. It only writes those in which a line might wrap.
+pub inline fn for_each_height(
+  puzzle: Puzzle,
+  stage: Stage,
+  edit out: Paragraph,
+  visit: fn(Size, Size),
+) {
+  puzzle.script.for_each_hint((at, hint) => {
+    height = unwrapped_height(stage, hint) else {
+      write_hint(edit out, puzzle, stage, at, hint)
+      visit(at, out.height)
+      return
+    }
+
+    visit(at, height)
+  })
+}
+
+// A line has room for this many squares after the longest words that can come with them.
+const bounces_per_line = 5
+const marks_per_line = 11
+
+inline fn unwrapped_height(stage: Stage, hint: Told) -> Size? {
+  match stage {
+    :beam => 1
+    :routes => {
+      own = try listing_height(hint.routes)
+      if hint.other is some(other) { own + (try listing_height(other)) + 1 } else { own }
+    }
+    :marks => if hint.settles.count_ones() <= marks_per_line { 1 } else { none }
+  }
+}
+
+inline fn listing_height(routes: Listing) -> Size? {
+  if routes.bounces > bounces_per_line { return none }
+  routes.count + Int(routes.count > 1)
+}
+
+inline fn write_hint(edit out: Paragraph, puzzle: Puzzle, stage: Stage, at: Size, hint: Told) {
+  out.clear()
+  lead = numbers[at]
+  match stage {
+    :beam => add_step(edit out, lead, (edit text) => which_beam(edit text, hint))
+    :routes => where_it_can_go(edit out, hint, lead)
+    :marks =>
+      add_step(edit out, lead, (edit text) => what_to_write(edit text, hint.settles, puzzle.answer))
+  }
 }
 
 pub fn paragraphs(puzzle: Puzzle, stage: Stage) -> List<Paragraph> {

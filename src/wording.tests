@@ -71,3 +71,23 @@ fn with_and(chosen: u64) -> Text {
 }
 
 expect with_and(0b10) == "(2)" and with_and(0b1101) == "(1), (3) and (4)"
+
+test "the longest lines that aren't measured by writing them do fit" {
+  squares = List.filled(4 * bounces_per_line, u8(0))
+  entry = Gate { edge: each(Direction.all), line: 0 }
+  routes = Listing { beam: 0, entry, bounces: bounces_per_line, count: each(1, 4), squares }
+
+  // The sample has both kinds of mirror in its first row, so all three sentences are needed.
+  settles = 0x7f | ((grid.only(marks_per_line - 7) - 1) << 8)
+  hint = Told {
+    settles,
+    blocked: 0b111,
+    routes,
+    other: if each(false, true) { routes } else { none },
+  }
+
+  stage = each(Stage.all)
+  var out = Paragraph.new()
+  write_hint(edit out, sample(), stage, 63, hint)
+  expect unwrapped_height(stage, hint) == out.height
+}
