@@ -92,14 +92,16 @@ pub fn Booklet.piece_count(self) -> Size { 1 + @pieces.size }
 // Lines average little more than half of the page's width, so a piece seldom outgrows this.
 const piece_bytes = piece_pages * pages.height * pages.width * 3 / 4
 
-// The booklet's text is that of its pieces, in order.
-pub fn Booklet.piece(self, number: Size) -> Text {
+// The booklet's text is that of its pieces, in order. Only the memory of `buffer` is used.
+pub fn Booklet.piece(self, number: Size, take buffer: Text = "") -> Text {
   require number < @piece_count()
 
   if number == 0 { return @opening }
   piece = @pieces[number - 1]
   part = parts[piece.part]
-  var printer = Printer.new(part.title(), @first_pages[piece.part], piece.from, piece_bytes)
+  buffer.clear()
+  buffer.reserve(piece_bytes)
+  var printer = Printer.new(part.title(), @first_pages[piece.part], piece.from, buffer)
   var out = Paragraph.new(), heading = ""
   all = @collection.puzzles
   for at in piece.first..piece.end {

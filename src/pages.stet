@@ -86,15 +86,15 @@ pub inline fn Place.pass(edit self, lines: Size, begins_entry: Bool) {
 // them.
 pub type Printer { title: Str, first_page: Size, pub readonly place: Place, text: Text }
 
-// Carries on from this place, in a section that begins on this page of the booklet.
+// Carries on from this place, in a section that begins on this page of the booklet. What it
+// prints is added to `text`.
 pub fn Printer.new(
   title: Str,
   first_page: Size,
   place: Place = Place {},
-  room: Size = 0,
+  take text: Text = "",
 ) -> Printer {
-  var printer = Printer { title, first_page, place, text: "" }
-  printer.text.reserve(room)
+  var printer = Printer { title, first_page, place, text }
   if place.used == 0 { printer.begin_page() }
   printer
 }

@@ -19,8 +19,8 @@ test "$("$PROGRAM" -n 7 --from medium --seed 18446744073709551615 | cksum)" = "3
 # A seed gives the same booklet on one core as on all of them.
 if command -v taskset > /dev/null; then
   core=$(taskset -cp $$ | sed 's/.*: //; s/[,-].*//')
-  "$PROGRAM" -n 50 --seed 2 > all-cores.txt
-  taskset -c "$core" "$PROGRAM" -n 50 --seed 2 | cmp - all-cores.txt
+  "$PROGRAM" -n 2000 --seed 2 > all-cores.txt
+  taskset -c "$core" "$PROGRAM" -n 2000 --seed 2 | cmp - all-cores.txt
 fi
 
 # Asking for more puzzles than there are is an error, and prints no part of a booklet.
