@@ -1,4 +1,4 @@
-// Traces beams through a known layout, which gives a puzzle its clues.
+// Clues, and the bounces of a beam in a known layout.
 import ./grid { Gate, Layout, Ray, Side, Square }
 
 // A beam can be followed from either end. A mirror that it hits twice counts as two bounces.
@@ -14,20 +14,4 @@ pub inline fn follow(side: Side, layout: Layout, entry: Gate, visit: fn(Square))
     visit(square)
     ray = ray.bounced(squares, square, layout.slant_at(square))
   }
-}
-
-pub fn trace(side: Side, layout: Layout, entry: Gate) -> Clue {
-  var bounces = 0
-  exit = follow(side, layout, entry, _ => { bounces += 1 })
-  Clue { entry, exit, bounces }
-}
-
-// Returns one clue for each beam, in clockwise order of their first ends.
-pub fn all_clues(side: Side, layout: Layout) -> List<Clue> {
-  var clues = List<Clue>()
-  grid.for_each_gate(side, gate => {
-    if not clues.any(clue => clue.exit == gate) { clues.push(trace(side, layout, gate)) }
-  })
-
-  clues
 }

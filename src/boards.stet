@@ -57,7 +57,7 @@ pub type Board {
   pub readonly thrice: Beams = 0,
 }
 
-// The beams are in the order of beams.all_clues, until a mirror is added.
+// The beams are in clockwise order of their first ends, until a mirror is added.
 pub fn Board.new(side: Side, layout: Layout) -> Board {
   var board = Board { side, layout }, exits: u32 = 0, beam = 0
   grid.for_each_gate(side, gate => {
@@ -146,7 +146,8 @@ const sights: [Squares; 256] = arrays.filled_by(at => {
 const lines: [Squares; 32] =
   arrays.filled_by(end => grid.line_mask(gate_of(end).edge, gate_of(end).line))
 
-// This is beams.trace with no branch for each direction, and it also finds the path.
+// Follows a beam with a bit scan for each bounce. The rays of grid.stet are slower, as they work
+// out their masks each time.
 inline fn Board.trace(edit self, beam: Beam, entry: End) {
   mirrors = @layout.mirrors()
   var way = entry / 16 * 2 + entry % 2, bounces = 0, path: Squares = 0

@@ -1,5 +1,6 @@
 import ./plain
 import ./plain_routes
+import ./plain_beams
 
 const unlimited = 1 << 40
 
@@ -19,7 +20,7 @@ test "it finds the routes that trying each square in turn does" (
 
   // The plain version takes ten times as long for each bounce, so large grids get short beams.
   max_bounces = if side <= 3 { 18 } else if side <= 5 { 5 } else { 3 }
-  for clue in beams.all_clues(side, answer).filter(clue => clue.bounces <= max_bounces) {
+  for clue in plain_beams.all_clues(side, answer).filter(clue => clue.bounces <= max_bounces) {
     routes = find(side, clue, Marks { layout, settled }, unlimited) else panic("there's no limit")
     expect in_order(routes.all.map(route => (route.layout, route.settled)))
       == in_order(plain.completions(side, clue, layout, settled))
@@ -43,7 +44,7 @@ test "the work is counted from the easier end" (side: Side, seed: u64, known: u6
   answer = plain.random_layout(side, seed)
   layout = grid.Layout { rising: answer.rising & known, falling: answer.falling & known }
   marks = Marks { layout, settled: known & grid.all_squares(side) }
-  for clue in beams.all_clues(side, answer) {
+  for clue in plain_beams.all_clues(side, answer) {
     reversed = Clue { ..clue, entry: clue.exit, exit: clue.entry }
     expect find(side, clue, marks, 30)?.trials == find(side, reversed, marks, 30)?.trials
   }
@@ -60,7 +61,7 @@ test "the routes, their order and the trials are the plain version's, even for a
   settled = known.rotate_left(Int(seed % 64)) & grid.all_squares(side)
   layout = grid.Layout { rising: answer.rising & settled, falling: answer.falling & settled }
   marks = Marks { layout, settled }
-  for right in beams.all_clues(side, answer) {
+  for right in plain_beams.all_clues(side, answer) {
     clue = Clue { ..right, bounces: right.bounces + Int(extra_bounces) }
     expect find(side, clue, marks, max_trials) == plain_routes.find(side, clue, marks, max_trials)
   }

@@ -51,6 +51,8 @@ pub simd fn Solver.can_solve(edit self, board: Board, shown: Beams, limits: Limi
   // A beam with one bounce or none has one route.
   var now = Progress { settled: board.outside() | board.squares_on(shown & board.short) }
   if now.settled == every_square { return true }
+
+  // Hiding a beam often leaves a square that no beam crosses, and so no hint can settle.
   if shown != board.all_beams() and board.outside() | board.squares_on(shown) != every_square {
     return false
   }
@@ -86,7 +88,13 @@ pub simd fn Solver.can_solve(edit self, board: Board, shown: Beams, limits: Limi
       } else if long != 0 {
         beam = shortest(board, long)
         long ^= boards.only(beam)
-        tally = @walk.of_many(board.tracks[beam], board.marks(before), budget, edit @routes, false)
+        tally = @walk.of_many(
+          board.tracks[beam],
+          board.marks(before),
+          budget,
+          edit @routes,
+          is_exact: false,
+        )
         @note(board, beam, tally, budget, edit now)
       } else {
         return false
