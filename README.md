@@ -44,28 +44,34 @@ most 72 columns by 60 lines, with a form feed between them.
 It exits with 1 if it runs out of different puzzles (there are about 15,800 beginner ones), with 2
 for a wrong option, and with 3 if the booklet couldn't be written.
 
-On four cores, the default booklet takes 0.1 s, in which it tests several million partial layouts.
-A thousand puzzles take 1.4 s, and 50,000 take about 70 s and 600 MB.
+On four cores, the default booklet takes a few milliseconds. 5,000 puzzles (14 MB of text) take
+0.08 s and 5 MB of memory, and 50,000 take 0.8 s and 21 MB. Nearly all of that goes on testing
+millions of partial layouts, to see which mirrors and beams leave a puzzle solvable by hand. The
+booklet is written as it's made, once all of the puzzles have been found.
 
 ## What's proved
 - Among the puzzles that are gathered for a booklet, no answer is a rotation or a reflection of
   another, and the difficulty number never falls. There are as many as were asked for, unless the
   command gives up.
 - After a bounce, a beam's mask has just the squares that are straight ahead of it, and a bit scan
-  finds the first mirror among them. Which way a mirror turns a beam, and a beam's whole path, are
-  only tested.
+  finds the first mirror among them. The exhaustive search and the hints use those scans. Which way
+  a mirror turns a beam, a beam's whole path, and the faster scans that choose layouts and give them
+  their clues, are only tested.
 - The two comparisons that hints are built on are safe: what two routes are said to agree on holds
   whichever is right, and two routes that are said to clash can't both be right.
 
 ## What's checked on every run
 No puzzle is printed until an exhaustive search, which doesn't use the hints, has found exactly one
-answer, and the hints have reached that same answer. The hints are worked out from the clues alone.
+answer, and the hints have reached that same answer. The answer helps to choose which beam each hint
+names, but what the hint says is worked out from the clues alone.
 
 ## What's only tested
 - That the search is right. It's compared with trying all 19,683 layouts of a 3 by 3 grid, and with
   a plain search on puzzles of every level.
 - That each hint follows from the clues and the hints before it, and takes no more work than its
   level allows.
+- That the fast ways of counting routes, judging layouts, choosing hints and making pages give what
+  the plain ones do. Those are kept in src/plain_*.tests, and test/run.sh pins some whole booklets.
 - The printing. Tests read whole booklets as a solver would: they follow the page references, redo
   each hint with plain square-by-square rules, and compare the result with the printed answer.
 
