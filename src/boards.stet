@@ -1,5 +1,4 @@
 // A known layout with its beams traced, which is kept up to date as mirrors are tried.
-import arrays
 import masks
 import ./beams { Clue }
 import ./grid { Direction, Gate, Layout, Side, Slant, Square, Squares }
@@ -136,15 +135,15 @@ pub inline fn Board.try_mirror(
 
 // A way is a number for where a beam is heading: 2 if it's along a column, and 1 if it's toward
 // lower squares. This has the squares that are straight ahead, at 64 times the way plus the square.
-const sights: [Squares; 256] = arrays.filled_by(at => {
+const sights: List<Squares> = List.filled_by(256, at => {
   heading = [Direction.east, :west, :south, :north][at / 64]
   square = at % 64
   line = if heading.is_horizontal() { grid.row_of(square) } else { grid.column_of(square) }
   grid.line_mask(heading, line) & grid.beyond(square, heading)
 })
 
-const lines: [Squares; 32] =
-  arrays.filled_by(end => grid.line_mask(gate_of(end).edge, gate_of(end).line))
+const lines: List<Squares> =
+  List.filled_by(32, end => grid.line_mask(gate_of(end).edge, gate_of(end).line))
 
 // Follows a beam with a bit scan for each bounce. The rays of grid.stet are slower, as they work
 // out their masks each time.

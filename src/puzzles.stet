@@ -1,5 +1,4 @@
 // Sets one puzzle.
-import arrays
 import random { Rng }
 import ./beams { Clue }
 import ./boards { Beam, Beams, Board }
@@ -88,7 +87,8 @@ simd fn grow_layout(level: Level, edit solver: Solver, edit rng: Rng) -> Layout?
 
 // Leaves out each beam that a solver can do without, in a random order.
 fn needed_beams(level: Level, board: Board, edit solver: Solver, edit rng: Rng) -> Beams {
-  var order: [Beam; boards.most_beams] = arrays.filled_by(beam => beam)
+  var order: [Beam; boards.most_beams] = [0; boards.most_beams]
+  for beam in 0..boards.most_beams { order[beam] = beam }
   rng.shuffle(edit order[..2 * board.side])
   var shown = board.all_beams()
   for beam in order[..2 * board.side] {

@@ -5,7 +5,6 @@
 //
 // Every grid is treated as 8 by 8. The marks of a smaller one must have the squares outside it
 // settled as empty, which changes no route and no count.
-import arrays
 import ./boards { End, Track }
 import ./grid { Gate, Layout, Line, Square, Squares, every_square, first_column, mask_if }
 import ./hints { RouteCount, most_routes }
@@ -33,7 +32,7 @@ data Entrance { leg: Leg, lower: Squares, stride: Stride }
 
 type Stride = Int where 1 <= it <= 8
 
-const entrances: [Entrance; 32] = arrays.filled_by(end => {
+const entrances: List<Entrance> = List.filled_by(32, end => {
   Gate { edge, line } = boards.gate_of(end)
   descending = if edge is :east | :south { every_square } else { 0 }
   leg = Leg { ahead: grid.line_mask(edge, line), descending, line }
