@@ -1,4 +1,5 @@
 // A square grid as bit masks, and the scans that move a beam across it.
+import ./rules
 
 pub const max_side = 8
 
@@ -68,6 +69,8 @@ inline fn Direction.descending(self) -> Squares { u64(((Int(self) + 1) >> 1) & 1
 
 // A rising mirror swaps north with east and south with west. A falling one swaps the other pairs.
 pub inline fn reflect(heading: Direction, slant: Slant) -> Direction {
+  claim result == rules.turn(heading, slant)
+
   Direction.all[Int(heading) ^ (1 + 2 * Int(slant))]
 }
 
