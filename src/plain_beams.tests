@@ -3,9 +3,9 @@ import ./beams { Clue }
 import ./grid { Gate, Layout, Side }
 
 pub fn trace(side: Side, layout: Layout, entry: Gate) -> Clue {
-  var bounces = 0
-  exit = beams.follow(side, layout, entry, _ => { bounces += 1 })
-  Clue { entry, exit, bounces }
+  var path = List<u8>()
+  exit = beams.follow(side, layout, entry, edit path)
+  Clue { entry, exit, bounces: path.size }
 }
 
 // Returns one clue for each beam, in clockwise order of their first ends.

@@ -56,12 +56,7 @@ inline fn add_listing(edit bytes: List<u8>, side: Side, clues: [Clue], choices: 
 
   bytes.push(u8(choices.beam + 16 * choices.routes.all.size))
   for route in choices.routes.all {
-    _ = beams.follow(
-      side,
-      route.layout,
-      clues[choices.beam].entry,
-      square => bytes.push(u8(square)),
-    )
+    _ = beams.follow(side, route.layout, clues[choices.beam].entry, edit bytes)
   }
 }
 
