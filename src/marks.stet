@@ -24,8 +24,17 @@ pub inline fn Marks.with_route(self, path: Squares, mirrors: Squares, rising: Sq
 }
 
 // Whether a layout has just what the marks say on every settled square.
-spec fn Marks.allows(self, layout: Layout) -> Bool {
+pub spec fn Marks.allows(self, layout: Layout) -> Bool {
   layout.rising & @settled == @layout.rising and layout.falling & @settled == @layout.falling
+}
+
+// Whether only these squares are marked, and each mirror has a settled square to itself.
+pub spec fn Marks.are_within(self, squares: Squares) -> Bool {
+  opaque
+
+  @layout.rising & @layout.falling == 0
+    and @layout.mirrors() & ~@settled == 0
+    and @settled & ~squares == 0
 }
 
 // Returns the marks that the two have in common.

@@ -5,6 +5,7 @@ import ./boards { Beam, Beams, Board }
 import ./grid { Layout, Side, Slant }
 import ./hints { Limits }
 import ./levels { Level }
+import ./rules
 import ./scripts { Script }
 import ./search
 import ./solving { Plan, Solver }
@@ -15,8 +16,8 @@ pub type Puzzle {
   pub readonly script: Script,
   pub readonly score: Int,
 }
-  // The exhaustive search has found this answer, and no other.
-  claim search.find_answers(@side, @script.clues()) == :one(@answer)
+  // The answer fits the clues, and no other arrangement of mirrors does.
+  claim rules.is_only_answer(@side, @script.clues(), @answer)
 
 // Makes the puzzle that shows these beams, or returns none if it can't be solved within the limits.
 pub fn Puzzle.of(board: Board, shown: Beams, limits: Limits) -> Puzzle? {

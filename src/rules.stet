@@ -106,6 +106,19 @@ pub spec fn fits(side: Side, layout: Layout, clue: Clue) -> Bool {
   leaves(side, layout, Spot.outside(side, clue.entry), clue.bounces, clue.exit)
 }
 
+pub spec fn is_answer(side: Side, clues: [Clue], layout: Layout) -> Bool {
+  opaque
+
+  is_arrangement(side, layout) and every clue in clues { fits(side, layout, clue) }
+}
+
+// Whether this arrangement fits every clue, and no other does.
+pub spec fn is_only_answer(side: Side, clues: [Clue], answer: Layout) -> Bool {
+  opaque
+
+  every layout: Layout { is_answer(side, clues, layout) == (layout == answer) }
+}
+
 // The squares on which a clue's beam bounces, in order from its entry.
 pub spec fn bounces_of(side: Side, layout: Layout, clue: Clue) -> [u8] {
   opaque
