@@ -2,10 +2,13 @@
 //
 // Nothing here is given the answer, so a hint can only come from the clues and the earlier hints.
 // planning.stet only chooses which beams to look at.
+part proofs/hints
+
 import ./beams { Clue }
-import ./grid { Side }
+import ./grid { Layout, Side, Squares }
 import ./marks { Marks }
 import ./routes { Routes }
+import ./rules
 
 // The ways of reasoning, from the easiest. `effort` is what it takes to spot one, counted in
 // trials.
@@ -43,6 +46,11 @@ pub fn Hint.effort(self) -> Int {
 
 // Whether the other beam would still have a route if a beam took this one.
 pub fn Choices.has_room_beside(self, route: Marks) -> Bool {
+  // A route is only crossed out if no layout has it and one of the other beam's too.
+  claim every layout: Layout {
+    if route.allows(layout) and routes.takes_one(@routes.all, layout) { result }
+  }
+
   @routes.all.any(own => not own.clashes_with(route))
 }
 
@@ -58,12 +66,71 @@ pub fn Hint.blocked(self) -> u8 {
 // after `max_trials`, so a tight number saves the work of starting from the harder end.
 pub data Step { beam: Size, other: Size?, max_trials: Effort }
 
+// Whether these are just the routes that the marks leave their beam.
+pub spec fn Choices.are_right(self, side: Side, clues: [Clue], marks: Marks) -> Bool {
+  @beam < clues.size and routes.are_all(side, clues[@beam], marks, @routes.all)
+}
+
+// Whether the hint lists the right routes, and what it says to write in is true of every
+// arrangement that has the earlier marks and fits the one or two clues that it names.
+pub spec fn Hint.follows(self, side: Side, clues: [Clue]) -> Bool {
+  opaque
+
+  other = @other else @choices
+  @choices.are_right(side, clues, @before)
+    and other.are_right(side, clues, @before)
+    and every layout: Layout {
+      if rules.is_arrangement(side, layout)
+          and @before.allows(layout)
+          and rules.fits(side, layout, clues[@choices.beam])
+          and rules.fits(side, layout, clues[other.beam]) {
+        @after.allows(layout)
+      }
+    }
+}
+
+// The marks after the first `count` hints.
+pub spec fn marks_after(hints: [Hint], count: Int) -> Marks {
+  if 0 < count <= hints.size { hints[count - 1].after } else { Marks {} }
+}
+
+// Whether each hint starts from the marks of the one before it, and follows.
+pub spec fn all_follow(side: Side, clues: [Clue], hints: [Hint]) -> Bool {
+  every at, hint in hints {
+    hint.before == marks_after(hints, at) and hint.follows(side, clues)
+  }
+}
+
+pub spec fn Hint.is_within(self, limits: Limits) -> Bool {
+  opaque
+
+  Int(@method()) <= Int(limits.hardest)
+    and @choices.are_within(limits)
+    and (@other else @choices).are_within(limits)
+}
+
+spec fn Choices.are_within(self, limits: Limits) -> Bool {
+  @routes.all.size <= limits.max_routes and @routes.trials <= limits.max_trials
+}
+
 // Works out what each step shows. Returns none unless every step is within the limits and settles
 // something new, and together they settle every square.
 pub fn work_out(side: Side, clues: [Clue], steps: [Step], limits: Limits) -> List<Hint>? {
+  claim if result is some(all) {
+    all_follow(side, clues, all) and marks_after(all, all.size).settled == grid.all_squares(side)
+  }
+
+  claim if result is some(all) {
+    every hint in all { hint.is_within(limits) }
+  }
+
   var hints = List<Hint>(), marks = Marks {}
   hints.reserve(steps.size)
   for step in steps {
+    invariant marks.are_within(grid.all_squares(side)), marks == marks_after(hints, hints.size)
+    invariant all_follow(side, clues, hints)
+    invariant every hint in hints { hint.is_within(limits) }
+
     tighter = Limits { ..limits, max_trials: min(limits.max_trials, step.max_trials) }
     choices = try choices_of(side, clues, step.beam, marks, tighter)
     other = if step.other is some(beam) {
@@ -74,6 +141,8 @@ pub fn work_out(side: Side, clues: [Clue], steps: [Step], limits: Limits) -> Lis
 
     hint = Hint { choices, other, before: marks, after: try agreed(choices, other) }
     if hint.after == marks or Int(hint.method()) > Int(limits.hardest) { return none }
+    proof agreement_follows(side, clues, hint)
+    prove hint.is_within(limits)
     marks = hint.after
     hints.push(hint)
   }
@@ -88,14 +157,23 @@ inline fn choices_of(
   marks: Marks,
   limits: Limits,
 ) -> Choices? {
+  proved require marks.are_within(grid.all_squares(side))
+  claim if result is some(choices) {
+    choices.are_right(side, clues, marks) and choices.are_within(limits)
+  }
+
   found = try routes.find(side, clues[beam], marks, limits.max_trials)
   if found.all.size <= limits.max_routes { Choices { beam, routes: found } } else { none }
 }
 
 // Returns what the routes that leave the other beam room have in common, or none if none does.
 inline fn agreed(choices: Choices, other: Choices?) -> Marks? {
+  claim is_agreed(choices.routes.all, other, result)
+
   var shared: Marks? = none
-  for route in choices.routes.all {
+  for at, route in choices.routes.all {
+    invariant is_agreed(choices.routes.all[..at], other, shared)
+
     if other?.has_room_beside(route) else true { shared = route.shared_with(shared else route) }
   }
 

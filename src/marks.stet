@@ -44,6 +44,10 @@ pub fn Marks.shared_with(self, other: Marks) -> Marks {
     if @allows(layout) or other.allows(layout) { result.allows(layout) }
   }
 
+  claim every squares: Squares {
+    if @are_within(squares) { result.are_within(squares) }
+  }
+
   settled = @settled & other.settled & ~@differences(other)
   Marks {
     layout: Layout { rising: @layout.rising & settled, falling: @layout.falling & settled },

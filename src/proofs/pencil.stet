@@ -144,7 +144,7 @@ proof fn hits_by_masks(ray: Ray, layout: Layout, square: Square, slant: Slant) {
   cases slant
 }
 
-proof fn nothing_is_before_the_first(ray: Ray, squares: Squares, square: Square) {
+pub proof fn nothing_is_before_the_first(ray: Ray, squares: Squares, square: Square) {
   claim (ray.first_of(squares) == square)
     == (has(ray.ahead, square)
       and has(squares, square)
@@ -367,7 +367,7 @@ pub spec fn Partway.turns_out_at(self, square: Square, slant: Slant) -> Bool {
 }
 
 // The shortcut for a last bounce, which can only be where the ray crosses the exit's line.
-proof fn has_one_way_out(beam: Partway, square: Square, slant: Slant) {
+pub proof fn has_one_way_out(beam: Partway, square: Square, slant: Slant) {
   require beam.is_valid(), beam.turns_out_at(square, slant)
 
   spec exit_line = grid.line_mask(beam.exit.edge, beam.exit.line)
