@@ -53,14 +53,25 @@ fn Pile.sorted(take self) -> Collection {
 
 fn shape_of(puzzle: Puzzle) -> Shape { symmetry.shape_of(puzzle.side, puzzle.answer) }
 
-// No answer in a collection is a rotation or a reflection of another.
+// No puzzle in a collection is a rotation or a reflection of another, and nor is any answer.
 pub proof fn no_two_are_images(collection: Collection, i: Size, j: Size, how: Symmetry) {
   require i < collection.puzzles.size, j < collection.puzzles.size, i != j
 
   spec a = collection.puzzles[i]
   spec b = collection.puzzles[j]
+  claim not (a.side == b.side
+    and symmetry.turns_clues_into(a.side, a.script.clues(), b.script.clues(), how))
   claim not (a.side == b.side and symmetry.turns_into(a.side, a.answer, b.answer, how))
 
+  if a.side != b.side { return }
+  symmetry.answers_turn_with_clues(
+    a.side,
+    a.script.clues(),
+    a.answer,
+    b.script.clues(),
+    b.answer,
+    how,
+  )
   symmetry.images_share_a_shape(a.side, a.answer, b.answer, how)
 }
 

@@ -1,7 +1,9 @@
 // The eight rotations and reflections of a grid.
-part proofs/symmetry
+part proofs/symmetry, proofs/turned_clues
 
-import ./grid { Layout, Side, Squares }
+import ./beams { Clue }
+import ./grid { Direction, Gate, Layout, Side, Slant, Squares }
+import ./rules { Spot, has }
 
 // The flips are made first. A quarter turn is one flip and a transpose, and a half turn is two
 // flips.
@@ -113,10 +115,6 @@ spec fn origin(side: Side, square: Int, symmetry: Symmetry) -> Int {
     + (if symmetry.flips_columns { side - 1 - column } else { column })
 }
 
-spec fn has(squares: Squares, square: Int) -> Bool {
-  0 <= square < 64 and (squares >> square) & 1 == 1
-}
-
 pub proof fn images_share_a_shape(side: Side, from: Layout, to: Layout, symmetry: Symmetry) {
   claim if turns_into(side, from, to, symmetry) { shape_of(side, from) == shape_of(side, to) }
 
@@ -124,5 +122,72 @@ pub proof fn images_share_a_shape(side: Side, from: Layout, to: Layout, symmetry
     // A shape is the lesser of two halves: the images without a transpose, and those with one.
     flips_match(side, from, to, symmetry, false)
     flips_match(side, from, to, symmetry, true)
+  }
+}
+
+// Whether the symmetry makes each of the clues `to` out of one of the clues `from`. A printed
+// puzzle doesn't say which end of a beam is its entry, so they may be swapped.
+pub spec fn turns_clues_into(side: Side, from: [Clue], to: [Clue], symmetry: Symmetry) -> Bool {
+  every image in to {
+    any clue in from {
+      moves_clue(side, clue, image, symmetry)
+        or moves_clue(side, clue, Clue { ..image, entry: image.exit, exit: image.entry }, symmetry)
+    }
+  }
+}
+
+spec fn moves_clue(side: Side, from: Clue, to: Clue, symmetry: Symmetry) -> Bool {
+  opaque
+
+  from.bounces == to.bounces
+    and moves_gate(side, from.entry, to.entry, symmetry)
+    and moves_gate(side, from.exit, to.exit, symmetry)
+}
+
+spec fn moves_gate(side: Side, from: Gate, to: Gate, symmetry: Symmetry) -> Bool {
+  moved_spot(side, Spot.outside(side, from), symmetry) == Spot.outside(side, to)
+}
+
+spec fn moved_spot(side: Side, spot: Spot, symmetry: Symmetry) -> Spot {
+  opaque
+
+  row = if symmetry.flips_rows { side - 1 - spot.row } else { spot.row }
+  column = if symmetry.flips_columns { side - 1 - spot.column } else { spot.column }
+  heading: Direction = match spot.heading {
+    :north if symmetry.flips_rows => :south
+    :south if symmetry.flips_rows => :north
+    :west if symmetry.flips_columns => :east
+    :east if symmetry.flips_columns => :west
+    else => spot.heading
+  }
+
+  if not symmetry.transposes { return Spot { row, column, heading } }
+
+  // A transpose is a reflection in the falling diagonal.
+  Spot { row: column, column: row, heading: rules.turn(heading, :falling) }
+}
+
+// If two puzzles each have one answer, a symmetry of their clues is one of their answers too.
+pub proof fn answers_turn_with_clues(
+  side: Side,
+  from: [Clue],
+  from_answer: Layout,
+  to: [Clue],
+  to_answer: Layout,
+  symmetry: Symmetry,
+) {
+  require rules.is_only_answer(side, from, from_answer), rules.is_only_answer(side, to, to_answer)
+  claim if turns_clues_into(side, from, to, symmetry) {
+    turns_into(side, from_answer, to_answer, symmetry)
+  } by {
+    turned = image(side, from_answer, symmetry)
+    prove rules.is_answer(side, from, from_answer)
+    image_is_an_arrangement(side, from_answer, symmetry)
+    prove every clue in to { rules.fits(side, turned, clue) } by {
+      image_fits(side, from, from_answer, turned, clue, symmetry)
+    }
+
+    prove rules.is_answer(side, to, turned)
+    prove turned == to_answer
   }
 }
