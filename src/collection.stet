@@ -60,15 +60,15 @@ pub proof fn no_two_are_images(collection: Collection, i: Size, j: Size, how: Sy
   spec a = collection.puzzles[i]
   spec b = collection.puzzles[j]
   claim not (a.side == b.side
-    and symmetry.turns_clues_into(a.side, a.script.clues(), b.script.clues(), how))
+    and symmetry.turns_clues_into(a.side, a.script.shown(), b.script.shown(), how))
   claim not (a.side == b.side and symmetry.turns_into(a.side, a.answer, b.answer, how))
 
   if a.side != b.side { return }
   symmetry.answers_turn_with_clues(
     a.side,
-    a.script.clues(),
+    a.script.shown(),
     a.answer,
-    b.script.clues(),
+    b.script.shown(),
     b.answer,
     how,
   )

@@ -56,10 +56,31 @@ pub fn Choices.has_room_beside(self, route: Marks) -> Bool {
 
 // Returns a bit for each of the beam's routes that would leave the other beam none.
 pub fn Hint.blocked(self) -> u8 {
+  claim @crosses_out(result)
+  claim if @other is none { result == 0 }
+
   other = @other else return 0
   var bits: u8 = 0
-  for at, route in @choices.routes.all { bits |= u8(Int(not other.has_room_beside(route))) << at }
+  for at, route in @choices.routes.all {
+    invariant every bit in 0..8 { ((bits >> bit) & 1 == 1) == (bit < at and @is_blocked(bit)) }
+
+    prove @is_blocked(at) == not other.has_room_beside(route)
+    bits |= u8(Int(not other.has_room_beside(route))) << at
+  }
+
   bits
+}
+
+pub spec fn Hint.crosses_out(self, bits: u8) -> Bool {
+  opaque
+
+  every at in 0..8 { ((bits >> at) & 1 == 1) == @is_blocked(at) }
+}
+
+pub spec fn Hint.is_blocked(self, at: Int) -> Bool {
+  opaque
+
+  @choices.routes.all.get(at) is some(route) and not is_kept(route, @other)
 }
 
 // The beams that a hint is about, by their places among the clues. Listing one of them is given up

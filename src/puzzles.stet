@@ -17,7 +17,7 @@ pub type Puzzle {
   pub readonly score: Int,
 }
   // The answer fits the clues, and no other arrangement of mirrors does.
-  claim rules.is_only_answer(@side, @script.clues(), @answer)
+  claim rules.is_only_answer(@side, @script.shown(), @answer)
 
 // Makes the puzzle that shows these beams, or returns none if it can't be solved within the limits.
 pub fn Puzzle.of(board: Board, shown: Beams, limits: Limits) -> Puzzle? {

@@ -28,10 +28,10 @@ test "a puzzle of each level has one answer, and is as its level describes" {
   expect puzzle.side == level.side and puzzle.level() == level
   expect level.min_mirrors <= puzzle.answer.mirror_count() <= level.max_mirrors
   var methods = List<hints.Method>()
-  puzzle.script.for_each_hint((_, hint) => {
+  for hint in puzzle.script.hints() {
     alone: hints.Method = if hint.routes.count == 1 { :only_route } else { :shared_squares }
     methods.push(if hint.other is none { alone } else { :two_beams })
-  })
+  }
 
   expect methods.has(level.limits().hardest)
   expect level.hides_beams() or puzzle.script.clues().size == 2 * level.side

@@ -126,6 +126,12 @@ pub spec fn bounces_of(side: Side, layout: Layout, clue: Clue) -> [u8] {
   next_bounces(side, layout, Spot.outside(side, clue.entry), clue.bounces)
 }
 
+pub proof fn bounces_are_counted(side: Side, layout: Layout, clue: Clue) {
+  claim if fits(side, layout, clue) { bounces_of(side, layout, clue).size == clue.bounces } by {
+    counts_from(side, layout, Spot.outside(side, clue.entry), clue.bounces, clue.exit)
+  }
+}
+
 // A beam that's sent back in at its exit comes out at its entry, after as many bounces. So it
 // doesn't matter that a printed puzzle has the same label at both ends.
 pub proof fn beams_run_both_ways(side: Side, layout: Layout, clue: Clue) {

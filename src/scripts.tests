@@ -32,9 +32,9 @@ fn check_script(side: Side, seed: u64) -> Int {
   expect script.clues() == clues
 
   var seen = 0
-  script.for_each_hint((at, told) => {
-    hint = steps[at]
-    expect at == seen and told.settles == hint.after.settled & ~hint.before.settled
+  for told in script.hints() {
+    hint = steps[seen]
+    expect told.settles == hint.after.settled & ~hint.before.settled
     seen += 1
     check_listing(side, clues, told.routes, hint.choices)
     expect (told.other is none) == (hint.other is none)
@@ -44,7 +44,7 @@ fn check_script(side: Side, seed: u64) -> Int {
         expect ((told.blocked >> k) & 1 == 0) == other.has_room_beside(route)
       }
     }
-  })
+  }
 
   expect seen == steps.size
   steps.count(hint => hint.other is not none)

@@ -19,10 +19,12 @@ pub inline fn for_each_hint(
   edit out: Paragraph,
   visit: fn(Size, Paragraph),
 ) {
-  puzzle.script.for_each_hint((at, hint) => {
+  var at = 0
+  for hint in puzzle.script.hints() {
     write_hint(edit out, puzzle, stage, at, hint)
     visit(at, out)
-  })
+    at += 1
+  }
 }
 
 // Visits the heights of the same paragraphs. It only writes those in which a line might wrap.
@@ -32,15 +34,23 @@ pub inline fn for_each_height(
   edit out: Paragraph,
   visit: fn(Size, Size),
 ) {
-  puzzle.script.for_each_hint((at, hint) => {
-    height = unwrapped_height(stage, hint) else {
-      write_hint(edit out, puzzle, stage, at, hint)
-      visit(at, out.height)
-      return
-    }
+  var at = 0
+  for hint in puzzle.script.hints() {
+    visit(at, measure_hint(edit out, puzzle, stage, at, hint))
+    at += 1
+  }
+}
 
-    visit(at, height)
-  })
+inline fn measure_hint(
+  edit out: Paragraph,
+  puzzle: Puzzle,
+  stage: Stage,
+  at: Size,
+  hint: Told,
+) -> Size {
+  if unwrapped_height(stage, hint) is some(height) { return height }
+  write_hint(edit out, puzzle, stage, at, hint)
+  out.height
 }
 
 // A line has room for this many squares after the longest words that can come with them.

@@ -118,3 +118,20 @@ proof fn lists_from_either_end(side: Side, clue: Clue, marks: Marks) {
     rules.beams_run_both_ways(side, layout, clue)
   }
 }
+
+// A route's own mirrors are an arrangement that has the marks and fits the clue.
+pub proof fn each_is_possible(side: Side, clue: Clue, marks: Marks, all: [Marks], route: Marks) {
+  require are_all(side, clue, marks, all), all.has(route)
+  claim rules.is_arrangement(side, route.layout), route.allows(route.layout)
+  claim marks.allows(route.layout), rules.fits(side, route.layout, clue)
+
+  unfold are_all(side, clue, marks, all)
+  pencil.arrangements_are_within(side)
+  allow_their_own_mirrors(grid.all_squares(side), route)
+  prove takes_one(all, route.layout)
+}
+
+proof fn allow_their_own_mirrors(squares: Squares, marks: Marks) {
+  require marks.are_within(squares)
+  claim pencil.is_within(squares, marks.layout) and marks.allows(marks.layout)
+}

@@ -1,4 +1,4 @@
-// The lemma behind beams_run_both_ways.
+// The inductions behind the lemmas in rules.stet.
 part of rules
 
 // The beam that crosses the same line between two squares, the other way.
@@ -37,5 +37,19 @@ proof fn runs_back(
       prove next.reversed().next() == spot.reversed()
       runs_back(side, layout, next, done, entry, left, exit)
     }
+  }
+}
+
+proof fn counts_from(side: Side, layout: Layout, spot: Spot, bounces: Int, exit: Gate) {
+  require leaves(side, layout, spot, bounces, exit)
+  decreases (max(bounces, 0), max(spot.room(side), 0))
+  claim next_bounces(side, layout, spot, bounces).size == bounces
+
+  next = spot.next()
+  if not next.is_inside(side) { return }
+  if mirror_at(layout, next.square()) is some(slant) {
+    counts_from(side, layout, next.turned(slant), bounces - 1, exit)
+  } else {
+    counts_from(side, layout, next, bounces, exit)
   }
 }
