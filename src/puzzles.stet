@@ -1,12 +1,15 @@
 // Sets one puzzle.
+part proofs/puzzles
+
 import random { Rng }
 import ./beams { Clue }
 import ./boards { Beam, Beams, Board }
-import ./grid { Layout, Side, Slant }
-import ./hints { Limits }
+import ./grid { Layout, Side, Slant, Squares }
+import ./hints { Hint, Limits }
 import ./levels { Level }
+import ./marks { Marks }
 import ./rules
-import ./scripts { Script }
+import ./scripts { Script, Told }
 import ./search
 import ./solving { Plan, Solver }
 
@@ -18,6 +21,50 @@ pub type Puzzle {
 }
   // The answer fits the clues, and no other arrangement of mirrors does.
   claim rules.is_only_answer(@side, @script.shown(), @answer)
+  // The script tells hints that list the right routes, and cross out the right ones.
+  claim any steps: List<Hint> { is_told_from(@side, @script, steps) }
+  // Each hint that's read from the script is forced, and together they settle every square.
+  claim hints_are_forced(@side, @script.shown(), @script.told(), @answer)
+
+spec fn is_told_from(side: Side, script: Script, steps: [Hint]) -> Bool {
+  opaque
+
+  hints.all_follow(side, script.shown(), steps)
+    and scripts.tell_all(side, script.shown(), script.told(), steps)
+}
+
+spec fn hints_are_forced(side: Side, clues: [Clue], told: [Told], answer: Layout) -> Bool {
+  opaque
+
+  grid.all_squares(side) & ~settled_by(told, told.size) == 0
+    and every at, hint in told { is_forced(side, clues, answer, settled_by(told, at), hint) }
+}
+
+// A booklet says to write in what the answer has on the squares that a hint settles. That's forced
+// if it's so in every arrangement that has the `earlier` squares right and fits the beams named.
+spec fn is_forced(side: Side, clues: [Clue], answer: Layout, earlier: Squares, hint: Told) -> Bool {
+  opaque
+
+  own = clues.get(hint.routes.beam) else return false
+  other = clues.get((hint.other else hint.routes).beam) else return false
+  every layout: Layout {
+    if rules.is_arrangement(side, layout)
+        and agree_on(earlier, layout, answer)
+        and rules.fits(side, layout, own)
+        and rules.fits(side, layout, other) {
+      agree_on(hint.settles, layout, answer)
+    }
+  }
+}
+
+spec fn agree_on(squares: Squares, a: Layout, b: Layout) -> Bool {
+  a.rising & squares == b.rising & squares and a.falling & squares == b.falling & squares
+}
+
+// The squares that the first `count` hints settle.
+spec fn settled_by(told: [Told], count: Int) -> Squares {
+  if 0 < count <= told.size { settled_by(told, count - 1) | told[count - 1].settles } else { 0 }
+}
 
 // Makes the puzzle that shows these beams, or returns none if it can't be solved within the limits.
 pub fn Puzzle.of(board: Board, shown: Beams, limits: Limits) -> Puzzle? {
@@ -36,6 +83,8 @@ fn Puzzle.from_plan(side: Side, clues: [Clue], plan: Plan, limits: Limits) -> Pu
 
   score = steps.sum(hint => hint.effort())
   if score != plan.score { panic("the hints take another effort than was planned") }
+  prove is_told_from(side, script, steps)
+  proof told_hints_are_forced(side, clues, steps, script.told(), answer)
   Puzzle { side, answer, script, score }
 }
 
