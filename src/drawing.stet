@@ -1,24 +1,40 @@
 // Draws grids in plain ASCII, which any printer has and a photocopier keeps legible.
 import ./beams { Clue }
 import ./grid { Direction, Gate, Layout, Line, Side, Square }
-import ./pages { Paragraph }
+import ./pages { Paragraph, Words, adds_words }
+import ./paper { is_plain }
 
 // Beams take their letters from the other end of the alphabet, so that a label can't be mistaken
 // for a square's name. O is left out because it looks like a zero.
-const beam_letters = "JKLMNPQRSTUVWXYZ"
-const column_letters = "abcdefgh"
+const beam_letters: Words = "JKLMNPQRSTUVWXYZ"
+const column_letters: Words = "abcdefgh"
 
-pub inline fn beam_name(beam: Size) -> Str { beam_letters[beam..beam + 1] }
-pub inline fn column_name(column: Line) -> Str { column_letters[column..column + 1] }
+pub inline fn beam_name(beam: Size) -> Str {
+  claim is_plain(result) and result.size == 1
 
-const square_names: List<Text> =
+  beam_letters[beam..beam + 1]
+}
+
+pub inline fn column_name(column: Line) -> Str {
+  claim is_plain(result)
+
+  column_letters[column..column + 1]
+}
+
+const square_names: List<Words> =
   List.filled_by(64, square => "{column_name(grid.column_of(square))}{grid.row_of(square) + 1}")
 
-pub inline fn square_name(square: Square) -> Str { square_names[square][..2] }
+pub inline fn square_name(square: Square) -> Str {
+  claim is_plain(result) and result.size == 2
+
+  square_names[square][..2]
+}
 
 const margin = "        "
-const borders: Text = "{margin}{"+---".repeat(grid.max_side)}+"
-const empty_cells: Text = "|   ".repeat(grid.max_side)
+const borders: Words = "{margin}{"+---".repeat(grid.max_side)}+"
+const empty_cells: Words = "|   ".repeat(grid.max_side)
+
+inline fn border(side: Side) -> Str { borders[..margin.size + 4 * side + 1] }
 
 // The lines that add_grid and add_answer draw.
 pub fn grid_height(side: Side) -> Size { 2 * side + 4 }
@@ -27,14 +43,13 @@ pub fn answer_height(side: Side) -> Size { side + 1 }
 // Draws a grid that's large enough to write in, with each beam's label at both of its ends.
 pub fn add_grid(edit out: Paragraph, side: Side, clues: [Clue], shown: Layout = Layout {}) {
   labels = Labels.of(clues)
-  border = borders[..margin.size + 4 * side + 1]
   out.add_line((edit text) => {
     text.add("       ")
     for column in 0..side { text.add("   {column_name(column)}") }
   })
 
   out.add_line((edit text) => labels.add_across(edit text, :north))
-  out.add_line((edit text) => text.add(border))
+  out.add_line((edit text) => text.add(border(side)))
   for row in 0..side {
     out.add_line((edit text) => {
       text.add("  {row + 1} ")
@@ -53,7 +68,7 @@ pub fn add_grid(edit out: Paragraph, side: Side, clues: [Clue], shown: Layout = 
       if labels.size_at(right) > 0 { labels.add(edit text, right, labels.size_at(right) + 1) }
     })
 
-    out.add_line((edit text) => text.add(border))
+    out.add_line((edit text) => text.add(border(side)))
   }
 
   out.add_line((edit text) => labels.add_across(edit text, :south))
@@ -97,6 +112,8 @@ inline fn Labels.size_at(self, gate: Gate) -> Size {
 
 // Writes a label at the right of a space of this width.
 inline fn Labels.add(self, edit text: Text, gate: Gate, room: Size) {
+  claim adds_words(old text, text)
+
   for _ in @size_at(gate)..room { text.push(' ') }
   beam = @places[Int(gate.edge)][gate.line] else return
   text.add("{beam_name(beam)}{@clues[beam].bounces}")
@@ -104,6 +121,8 @@ inline fn Labels.add(self, edit text: Text, gate: Gate, room: Size) {
 
 // Writes the labels along the top or the bottom, with no spaces after the last.
 fn Labels.add_across(self, edit text: Text, edge: Direction) {
+  claim adds_words(old text, text)
+
   last = @places[Int(edge)].find_last_where(place => place is not none) else return
   text.add(margin)
   for line in 0..=last { @add(edit text, Gate { edge, line }, 4) }
@@ -111,6 +130,8 @@ fn Labels.add_across(self, edit text: Text, edge: Direction) {
 
 // `symbols` has those for an empty square, a rising mirror and a falling one.
 inline fn symbol(layout: Layout, square: Square, symbols: Str) -> Str {
+  claim if is_plain(symbols) { is_plain(result) }
+
   at = Int(grid.has(layout.rising, square)) + 2 * Int(grid.has(layout.falling, square))
   symbols[at..at + 1]
 }

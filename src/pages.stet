@@ -1,5 +1,8 @@
 // Breaks text into numbered pages. At 10 characters and 6 lines to the inch, they fit A4 and
 // Letter.
+part proofs/pages
+
+import ./paper { Cursor, is_lines, is_plain }
 
 pub const width = 72
 pub const height = 60
@@ -7,60 +10,96 @@ pub const height = 60
 // Each page begins with its section's title, a rule and a blank line.
 const body_height = height - 3
 
-const spaces: Text = " ".repeat(width)
-const rule: Text = "=".repeat(width)
+const spaces: Words = " ".repeat(width)
+const rule: Words = "=".repeat(width)
 
-// Lines that have to stay on one page. Each ends with a line feed, and none is too wide.
+// Text that stays on one line, and takes a column for each byte.
+pub type Words = Text where it.bytes.all(byte => ' ' <= byte <= '~')
+
+// Lines that have to stay on one page.
 pub type Paragraph { pub readonly text: Text = "", pub readonly height: Size = 0 }
+  // It's as tall as it says, and no line is too wide.
+  claim is_lines(@text, @height)
 
-pub fn Paragraph.new() -> Paragraph { Paragraph {} }
+pub fn Paragraph.new() -> Paragraph {
+  proof paper.nothing_is_no_lines()
+  Paragraph {}
+}
 
 pub fn Paragraph.of(lines: [Text]) -> Paragraph {
-  var paragraph = Paragraph {}
-  for line in lines { paragraph.add_line((edit text) => text.add(line)) }
+  var paragraph = Paragraph.new()
+  for line in lines {
+    words: Words = line
+    paragraph.add_line((edit text) => text.add(words))
+  }
+
   paragraph
 }
 
 pub inline fn Paragraph.clear(edit self) {
+  proof paper.nothing_is_no_lines()
   @text.clear()
   @height = 0
 }
 
+// Whether the text is an earlier one, and then some plain words.
+pub spec fn adds_words(earlier: [u8], text: [u8]) -> Bool {
+  earlier.size <= text.size and every at, byte in text {
+    if at < earlier.size { byte == earlier[at] } else { ' ' <= byte <= '~' }
+  }
+}
+
 // `write` appends one line, without its line feed.
 pub inline fn Paragraph.add_line(edit self, write: fn(edit Text)) {
+  spec earlier = @text
   start = @text.size
   write(edit @text)
   if @text.size - start > width { panic("a line is wider than the page") }
+  proof opens_a_line(earlier, @text, @height)
+  proof ends_a_line(@text, start, @height)
   @text.push('\n')
   @height += 1
 }
 
 // The same, but a long line is broken at its spaces, and the later parts are indented this far.
 pub inline fn Paragraph.add_wrapped(edit self, indent: Size, write: fn(edit Text)) {
+  spec earlier = @text
   start = @text.size
   write(edit @text)
-  if @text.size - start > width { @wrap_from(start, indent) }
+  proof opens_a_line(earlier, @text, @height)
+  proof ends_a_line(@text, start, @height)
+  if @text.size - start > width { wrap_from(edit @text, edit @height, start, indent) }
   @text.push('\n')
   @height += 1
 }
 
-fn Paragraph.wrap_from(edit self, first: Size, indent: Size) {
+fn wrap_from(edit text: Text, edit lines: Size, first: Size, indent: Size) {
+  proved require has_open_line(text, first, lines)
+  claim is_lines(text.bytes + ['\n'], lines + 1)
+
   var start = first
-  while @text.size - start > width {
-    space = @text.bytes[start + indent..start + width + 1].find_last(' ')
+  while text.size - start > width {
+    invariant has_open_line(text, start, lines)
+
+    space = text.bytes[start + indent..start + width + 1].find_last(' ')
       else panic("a word is wider than the page")
     at = start + indent + space
-    @text.replace_range(at, at + 1, "\n{spaces[..indent]}")
+    margin = spaces[..indent]
+    proof breaks_a_line(text, start, lines, at, margin)
+    text.replace_range(at, at + 1, "\n{margin}")
     start = at + 1
-    @height += 1
+    lines += 1
   }
+
+  proof ends_a_line(text, start, lines)
 }
 
 // Breaks text at its spaces. The first line begins with `lead`, and the others are indented to
 // match.
 pub fn wrap(lead: Str, words: Str) -> Paragraph {
-  var paragraph = Paragraph {}
-  paragraph.add_wrapped(lead.size, (edit text) => text.add("{lead}{words}"))
+  var paragraph = Paragraph.new()
+  line: Words = "{lead}{words}"
+  paragraph.add_wrapped(lead.size, (edit text) => text.add(line))
   paragraph
 }
 

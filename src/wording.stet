@@ -1,7 +1,8 @@
 // Puts a hint into words, in three stages that each give away more.
 import ./drawing { beam_name, square_name }
 import ./grid { Direction, Gate, Layout, Squares }
-import ./pages { Paragraph }
+import ./pages { Paragraph, Words, adds_words }
+import ./paper { is_plain }
 import ./puzzles { Puzzle }
 import ./scripts { Listing, Told }
 
@@ -90,12 +91,12 @@ pub fn paragraphs(puzzle: Puzzle, stage: Stage) -> List<Paragraph> {
   all
 }
 
-const indent = "    "
+const indent: Words = "    "
 
 // Each hint settles a square, so there are no more hints than squares.
-const numbers: List<Text> = List.filled_by(64, at => "{at + 1}. ".pad_start(indent.size))
+const numbers: List<Words> = List.filled_by(64, at => "{at + 1}. ".pad_start(indent.size))
 
-inline fn add_step(edit out: Paragraph, lead: Str, write: fn(edit Text)) {
+inline fn add_step(edit out: Paragraph, lead: Words, write: fn(edit Text)) {
   out.add_wrapped(indent.size, (edit text) => {
     text.add(lead[..indent.size])
     write(edit text)
@@ -103,6 +104,8 @@ inline fn add_step(edit out: Paragraph, lead: Str, write: fn(edit Text)) {
 }
 
 inline fn which_beam(edit text: Text, hint: Told) {
+  claim adds_words(old text, text)
+
   count = hint.routes.count
   text.add("Beam {beam_name(hint.routes.beam)} has ")
   if hint.other is some(other) {
@@ -114,7 +117,7 @@ inline fn which_beam(edit text: Text, hint: Told) {
   }
 }
 
-inline fn where_it_can_go(edit out: Paragraph, hint: Told, lead: Str) {
+inline fn where_it_can_go(edit out: Paragraph, hint: Told, lead: Words) {
   list_routes(edit out, hint.routes, lead)
   other = hint.other else return
   list_routes(edit out, other, indent)
@@ -127,6 +130,8 @@ inline fn where_it_can_go(edit out: Paragraph, hint: Told, lead: Str) {
 
 // Lists some routes' numbers, given a bit for each.
 fn list_with_and(edit text: Text, chosen: u64) {
+  claim adds_words(old text, text)
+
   var left = chosen
   while left != 0 {
     text.add("({left.trailing_zeros() + 1})")
@@ -137,7 +142,7 @@ fn list_with_and(edit text: Text, chosen: u64) {
   }
 }
 
-fn list_routes(edit out: Paragraph, routes: Listing, lead: Str) {
+fn list_routes(edit out: Paragraph, routes: Listing, lead: Words) {
   add_step(edit out, lead, (edit text) => {
     text.add("Beam {beam_name(routes.beam)}, from {gate_name(routes.entry)}, ")
     if routes.bounces == 0 {
@@ -161,13 +166,15 @@ fn list_routes(edit out: Paragraph, routes: Listing, lead: Str) {
 }
 
 inline fn list_bounces(edit text: Text, squares: [u8]) {
+  claim adds_words(old text, text)
+
   text.add(square_name(squares[0]))
   for square in squares[1..] { text.add(", {square_name(square)}") }
 }
 
 inline fn gate_name(gate: Gate) -> Str { gate_names[Int(gate.edge)][gate.line] }
 
-const gate_names: List<List<Text>> = Direction.all.map(
+const gate_names: List<List<Words>> = Direction.all.map(
   edge => List.filled_by(grid.max_side, line => match edge {
     :north => "the top of column {drawing.column_name(line)}"
     :south => "the bottom of column {drawing.column_name(line)}"
@@ -177,6 +184,8 @@ const gate_names: List<List<Text>> = Direction.all.map(
 )
 
 fn what_to_write(edit text: Text, fresh: Squares, layout: Layout) {
+  claim adds_words(old text, text) or text.bytes == (old text).bytes[..max(old text.size - 1, 0)]
+
   add_order(edit text, "Put / in", fresh & layout.rising)
   add_order(edit text, `Put \ in`, fresh & layout.falling)
   add_order(edit text, "Dot", fresh & ~layout.mirrors())
@@ -185,10 +194,15 @@ fn what_to_write(edit text: Text, fresh: Squares, layout: Layout) {
 
 // Adds a sentence and a space, unless there are no squares.
 inline fn add_order(edit text: Text, order: Str, squares: Squares) {
+  proved require is_plain(order) and order.size > 0
+  claim adds_words(old text, text)
+
   if squares == 0 { return }
   text.add(order)
   var left = squares
   while left != 0 {
+    invariant adds_words(old text, text) and text.size >= old text.size + order.size
+
     text.add(" {square_name(left.trailing_zeros())},")
     left &= left - 1
   }
