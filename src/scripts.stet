@@ -17,7 +17,9 @@ import ./rules
 pub type Script { bytes: List<u8> }
 
 // A beam's routes. `squares` has the bounces of the first in order, then those of the next.
-pub data Listing { beam: Size, entry: Gate, bounces: Size, count: Size, squares: [u8] }
+pub data Listing { beam: Size, entry: Gate, bounces: Size, count: Nibble, squares: [u8] }
+
+pub type Nibble = Int where 0 <= it < 16
 
 pub inline fn Listing.route(self, at: Size) -> [u8] {
   claim @has_route(at, result)

@@ -1,9 +1,13 @@
 // Puts a hint into words, in three stages that each give away more.
+part proofs/wording
+
 import ./drawing { beam_name, square_name }
 import ./grid { Direction, Gate, Layout, Squares }
 import ./pages { Paragraph, Words, adds_words }
 import ./paper { is_plain }
 import ./puzzles { Puzzle }
+import ./proofs/pencil
+import ./rules
 import ./scripts { Listing, Told }
 
 pub table Stage | title: Str {
@@ -22,6 +26,10 @@ pub inline fn for_each_hint(
 ) {
   var at = 0
   for hint in puzzle.script.hints() {
+    invariant 0 <= at <= puzzle.script.told().size
+      and _rest.remaining() == puzzle.script.told()[at..]
+
+    prove at < puzzle.script.told().size and hint == puzzle.script.told()[at]
     write_hint(edit out, puzzle, stage, at, hint)
     visit(at, out)
     at += 1
@@ -37,6 +45,10 @@ pub inline fn for_each_height(
 ) {
   var at = 0
   for hint in puzzle.script.hints() {
+    invariant 0 <= at <= puzzle.script.told().size
+      and _rest.remaining() == puzzle.script.told()[at..]
+
+    prove at < puzzle.script.told().size and hint == puzzle.script.told()[at]
     visit(at, measure_hint(edit out, puzzle, stage, at, hint))
     at += 1
   }
@@ -49,6 +61,8 @@ inline fn measure_hint(
   at: Size,
   hint: Told,
 ) -> Size {
+  claim result == height_of(puzzle, stage, at, hint)
+
   if unwrapped_height(stage, hint) is some(height) { return height }
   write_hint(edit out, puzzle, stage, at, hint)
   out.height
@@ -58,10 +72,14 @@ inline fn measure_hint(
 const bounces_per_line = 5
 const marks_per_line = 11
 
+// It has room for the numbers of the first four routes, if they're all crossed out.
+const most_blocked = 0b1111
+
 inline fn unwrapped_height(stage: Stage, hint: Told) -> Size? {
   match stage {
     :beam => 1
     :routes => {
+      if hint.blocked > most_blocked { return none }
       own = try listing_height(hint.routes)
       if hint.other is some(other) { own + (try listing_height(other)) + 1 } else { own }
     }
@@ -71,11 +89,48 @@ inline fn unwrapped_height(stage: Stage, hint: Told) -> Size? {
 
 inline fn listing_height(routes: Listing) -> Size? {
   if routes.bounces > bounces_per_line { return none }
-  routes.count + Int(routes.count > 1)
+  routes.count + Int(routes.count != 1)
 }
 
 inline fn write_hint(edit out: Paragraph, puzzle: Puzzle, stage: Stage, at: Size, hint: Told) {
+  claim out.height == height_of(puzzle, stage, at, hint)
+
   out.clear()
+  add_hint(edit out, puzzle, stage, at, hint)
+}
+
+// The lines that a hint takes. Measuring it and writing it both claim to give this.
+spec fn height_of(puzzle: Puzzle, stage: Stage, at: Int, hint: Told) -> Int {
+  opaque
+
+  claim result >= 0
+
+  number = Size.of(at) else return 0
+  unwrapped_height(stage, hint) else written_height(puzzle, stage, number, hint) else 0
+}
+
+pub spec fn heights(puzzle: Puzzle, stage: Stage) -> [Int] {
+  opaque
+
+  spec told = puzzle.script.told()
+  claim result.size == told.size
+  claim every at, height in result { height == height_of(puzzle, stage, at, told[at]) }
+
+  all = puzzle.script.told()
+  range_list(0, all.size).map(at => height_of(puzzle, stage, at, all[at]))
+}
+
+// Only proofs call this, and to them it's none if writing the hint panics.
+fn written_height(puzzle: Puzzle, stage: Stage, at: Size, hint: Told) -> Size? {
+  var out = Paragraph.new()
+  add_hint(edit out, puzzle, stage, at, hint)
+  out.height
+}
+
+inline fn add_hint(edit out: Paragraph, puzzle: Puzzle, stage: Stage, at: Size, hint: Told) {
+  claim if unwrapped_height(stage, hint) is some(lines) { out.height == old out.height + lines }
+
+  proof has_one_slant_on_a_square(puzzle)
   lead = numbers[at]
   match stage {
     :beam => add_step(edit out, lead, (edit text) => which_beam(edit text, hint))
@@ -105,6 +160,7 @@ inline fn add_step(edit out: Paragraph, lead: Words, write: fn(edit Text)) {
 
 inline fn which_beam(edit text: Text, hint: Told) {
   claim adds_words(old text, text)
+  claim text.size <= old text.size + pages.width - indent.size
 
   count = hint.routes.count
   text.add("Beam {beam_name(hint.routes.beam)} has ")
@@ -118,6 +174,8 @@ inline fn which_beam(edit text: Text, hint: Told) {
 }
 
 inline fn where_it_can_go(edit out: Paragraph, hint: Told, lead: Words) {
+  claim if unwrapped_height(:routes, hint) is some(lines) { out.height == old out.height + lines }
+
   list_routes(edit out, hint.routes, lead)
   other = hint.other else return
   list_routes(edit out, other, indent)
@@ -129,11 +187,20 @@ inline fn where_it_can_go(edit out: Paragraph, hint: Told, lead: Words) {
 }
 
 // Lists some routes' numbers, given a bit for each.
-fn list_with_and(edit text: Text, chosen: u64) {
+fn list_with_and(edit text: Text, chosen: u8) {
   claim adds_words(old text, text)
+  claim text.size <= old text.size + 5 * chosen.count_ones() + 1
 
   var left = chosen
   while left != 0 {
+    invariant adds_words(old text, text)
+    invariant text.size + 5 * left.count_ones()
+      <= old text.size + 5 * chosen.count_ones() + match left.count_ones() {
+        0 => 1
+        1 => 3
+        else => 0
+      }
+
     text.add("({left.trailing_zeros() + 1})")
     left &= left - 1
     if left != 0 {
@@ -143,6 +210,8 @@ fn list_with_and(edit text: Text, chosen: u64) {
 }
 
 fn list_routes(edit out: Paragraph, routes: Listing, lead: Words) {
+  claim if listing_height(routes) is some(lines) { out.height == old out.height + lines }
+
   add_step(edit out, lead, (edit text) => {
     text.add("Beam {beam_name(routes.beam)}, from {gate_name(routes.entry)}, ")
     if routes.bounces == 0 {
@@ -158,6 +227,8 @@ fn list_routes(edit out: Paragraph, routes: Listing, lead: Words) {
 
   if routes.count == 1 { return }
   for at in 0..routes.count {
+    invariant if routes.bounces <= bounces_per_line { out.height == old out.height + 1 + at }
+
     out.add_wrapped("{indent}  (1) ".size, (edit text) => {
       text.add("{indent}  ({at + 1}) ")
       list_bounces(edit text, routes.route(at))
@@ -167,6 +238,7 @@ fn list_routes(edit out: Paragraph, routes: Listing, lead: Words) {
 
 inline fn list_bounces(edit text: Text, squares: [u8]) {
   claim adds_words(old text, text)
+  claim text.size == old text.size + 4 * squares.size - 2
 
   text.add(square_name(squares[0]))
   for square in squares[1..] { text.add(", {square_name(square)}") }
@@ -174,7 +246,9 @@ inline fn list_bounces(edit text: Text, squares: [u8]) {
 
 inline fn gate_name(gate: Gate) -> Str { gate_names[Int(gate.edge)][gate.line] }
 
-const gate_names: List<List<Words>> = Direction.all.map(
+type GateName = Words where it.size <= "the bottom of column a".size
+
+const gate_names: List<List<GateName>> = Direction.all.map(
   edge => List.filled_by(grid.max_side, line => match edge {
     :north => "the top of column {drawing.column_name(line)}"
     :south => "the bottom of column {drawing.column_name(line)}"
@@ -185,7 +259,11 @@ const gate_names: List<List<Words>> = Direction.all.map(
 
 fn what_to_write(edit text: Text, fresh: Squares, layout: Layout) {
   claim adds_words(old text, text) or text.bytes == (old text).bytes[..max(old text.size - 1, 0)]
+  claim if layout.rising & layout.falling == 0 {
+    text.size <= old text.size + `Put / in Put \ in Dot`.size + 4 * fresh.count_ones()
+  }
 
+  proof squares_are_of_three_kinds(fresh, layout)
   add_order(edit text, "Put / in", fresh & layout.rising)
   add_order(edit text, `Put \ in`, fresh & layout.falling)
   add_order(edit text, "Dot", fresh & ~layout.mirrors())
@@ -196,12 +274,15 @@ fn what_to_write(edit text: Text, fresh: Squares, layout: Layout) {
 inline fn add_order(edit text: Text, order: Str, squares: Squares) {
   proved require is_plain(order) and order.size > 0
   claim adds_words(old text, text)
+  claim text.size <= old text.size + order.size + 4 * squares.count_ones() + 1
 
   if squares == 0 { return }
   text.add(order)
   var left = squares
   while left != 0 {
     invariant adds_words(old text, text) and text.size >= old text.size + order.size
+    invariant text.size + 4 * left.count_ones()
+      == old text.size + order.size + 4 * squares.count_ones()
 
     text.add(" {square_name(left.trailing_zeros())},")
     left &= left - 1

@@ -65,7 +65,7 @@ test "a beam with no bounces" {
   expect stages(puzzle, 1)[1] == [" 1. Beam J, from the top of column a, goes straight across."]
 }
 
-fn with_and(chosen: u64) -> Text {
+fn with_and(chosen: u8) -> Text {
   var text = ""
   list_with_and(edit text, chosen)
   text
