@@ -6,7 +6,7 @@ import parallel
 import ./collection { Collection }
 import ./drawing
 import ./introduction
-import ./pages { Paragraph, Place, Printer }
+import ./pages { PageNumber, Paragraph, Place, Printer }
 import ./puzzles { Puzzle }
 import ./wording { Stage }
 
@@ -38,7 +38,7 @@ data Measures { starts: List<u32>, pieces: List<Piece>, page_count: Size }
 pub type Booklet {
   collection: Collection,
   opening: Text,
-  first_pages: List<Size> = [],
+  first_pages: List<PageNumber> = [],
   starts: List<List<u32>> = [],
   pieces: List<Piece> = [],
 }

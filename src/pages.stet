@@ -106,6 +106,28 @@ pub fn wrap(lead: Str, words: Str) -> Paragraph {
 // How far a section has got: its page, counted from 0, and the lines of that page that are used.
 // A section is made of entries, each of which has a heading and some paragraphs.
 pub data Place { page: Size = 0, used: Size = 0 }
+  where used <= body_height and (page == 0 or used > 0)
+
+// Where this place is on paper, in a section that begins on this page.
+pub spec fn Place.cursor(self, first_page: Int) -> Cursor {
+  Cursor { page: first_page + @page, line: 3 + @used }
+}
+
+// Whether printing can carry on at this place from the cursor. A section begins a new page.
+pub spec fn Place.is_next(self, first_page: Int, cursor: Cursor) -> Bool {
+  if @used > 0 { return cursor == @cursor(first_page) }
+  if first_page <= 1 { return cursor == Cursor { page: first_page } }
+  cursor.page == first_page - 1 and not cursor.is_spoiled
+}
+
+// Whether the text takes the paper from one place to the other, and spoils no page on the way.
+pub spec fn runs(text: [u8], first_page: Int, from: Place, to: Place) -> Bool {
+  opaque
+
+  every cursor: Cursor {
+    if from.is_next(first_page, cursor) { cursor.after(text) == to.cursor(first_page) }
+  }
+}
 
 // Moves past a paragraph. An entry can run on to the next page between its paragraphs, and its
 // heading is then repeated. A heading stays with the paragraph below it, and has a blank line above
@@ -121,56 +143,160 @@ pub inline fn Place.pass(edit self, lines: Size, begins_entry: Bool) {
   }
 }
 
+// Where `pass` goes.
+pub spec fn Place.after(self, lines: Int, begins_entry: Bool) -> Place {
+  opaque
+
+  @passed(Size.of(lines) else 0, begins_entry) else self
+}
+
+// Only proofs call this, and to them it's none if `pass` panics.
+fn Place.passed(self, lines: Size, begins_entry: Bool) -> Place? {
+  var place = self
+  place.pass(lines, begins_entry)
+  place
+}
+
+pub type PageNumber = Size where it >= 1
+
 // Prints a section, or a run of its entries. Pages are numbered from 1, with a form feed between
 // them.
-pub type Printer { title: Str, first_page: Size, pub readonly place: Place, text: Text }
+pub type Printer {
+  title: Words,
+  pub readonly first_page: PageNumber,
+  pub readonly from: Place,
+  pub readonly place: Place,
+  pub readonly text: Text,
+}
+  claim runs(@text, @first_page, @from, @place)
 
-// Carries on from this place, in a section that begins on this page of the booklet. What it
-// prints is added to `text`.
+// Carries on from this place, in a section that begins on this page of the booklet. Only the memory
+// of `buffer` is used.
 pub fn Printer.new(
-  title: Str,
-  first_page: Size,
-  place: Place = Place {},
-  take text: Text = "",
+  take title: Words,
+  first_page: PageNumber,
+  from: Place = Place {},
+  take buffer: Text = "",
 ) -> Printer {
-  var printer = Printer { title, first_page, place, text }
-  if place.used == 0 { printer.begin_page() }
-  printer
+  claim result.first_page == first_page and result.from == from and result.place == from
+
+  buffer.clear()
+  if from.used == 0 { begin_page(edit buffer, title, first_page) }
+  proof starts_a_run(buffer, first_page, from)
+  Printer { title, first_page, from, place: from, text: buffer }
+}
+
+const continued = " (continued)"
+
+// Whether a heading fits on its line, even when it's repeated.
+pub spec fn is_heading(heading: [u8]) -> Bool {
+  is_plain(heading) and heading.size + continued.size <= width
 }
 
 pub inline fn Printer.add(edit self, heading: Str, paragraph: Paragraph, begins_entry: Bool) {
+  proved require is_heading(heading)
+  claim @first_page == old @first_page and @from == old @from
+  claim @place == (old @place).after(paragraph.height, begins_entry)
+  claim (old @text).bytes.is_prefix_of(@text)
+  claim if begins_entry { @shows(heading, @first_page + @place.page) }
+
   before = @place
   @place.pass(paragraph.height, begins_entry)
-  if @place.page != before.page {
-    @begin_page()
-    @text.add(heading)
-    @text.add(if begins_entry { "\n" } else { " (continued)\n" })
-  } else if begins_entry {
-    if before.used > 0 { @text.push('\n') }
-    @text.add("{heading}\n")
+  is_new_page = @place.page != before.page
+  spec start = @text
+  if is_new_page {
+    begin_page(edit @text, @title, @first_page + @place.page)
+  } else if begins_entry and before.used > 0 {
+    add_line(edit @text, "", "")
+  }
+
+  if begins_entry {
+    add_line(edit @text, heading, "")
+  } else if is_new_page {
+    add_line(edit @text, heading, continued)
+  }
+
+  spec headed = @text
+  spec top = Place { page: @place.page, used: @place.used - paragraph.height }
+  prove runs(headed, @first_page, @from, top) by {
+    unfold runs(start, @first_page, @from, before)
+    unfold runs(headed, @first_page, @from, top)
   }
 
   @text.add(paragraph.text)
+  proof runs_on(headed, paragraph, @first_page, @from, top, @place)
+  proof if begins_entry {
+    shows_its_last_line(headed, @text, @first_page, @from, top, heading)
+  }
 }
 
-fn Printer.begin_page(edit self) {
-  number = @first_page + @place.page
-  if number > 1 { @text.push('\x0c') }
-  gap = width - @title.size - "Page ".size - (u64(number).ilog10() + 1)
-  @text.add("{@title}{spaces[..gap]}Page {number}\n{rule}\n\n")
+// Whether the text that's been printed has this line on this page.
+pub spec fn Printer.shows(self, line: [u8], page: Int) -> Bool {
+  shows(@text, @first_page, @from, line, page)
+}
+
+pub spec fn shows(text: [u8], first_page: Int, from: Place, line: [u8], page: Int) -> Bool {
+  opaque
+
+  every cursor: Cursor {
+    if from.is_next(first_page, cursor) { cursor.finds(text, line, page) }
+  }
+}
+
+inline fn add_line(edit text: Text, words: Str, more: Str) {
+  proved require is_plain(words), is_plain(more), words.size + more.size <= width
+  claim text.bytes == (old text).bytes + (words.bytes + more.bytes) + ['\n']
+  claim moves_down(old text, text, 1)
+
+  proof line_moves_down(text, words.bytes + more.bytes)
+  text.add(words)
+  text.add(more)
+  text.push('\n')
+}
+
+fn begin_page(edit text: Text, title: Words, number: Int) {
+  claim (old text).bytes.is_prefix_of(text)
+  claim turns_the_page(old text, text, number)
+
+  proof paper.feeds_a_page(text)
+  if number > 1 { text.push('\x0c') }
+  corner: Words = "Page {number}"
+  add_line(edit text, "{title}{spaces[..width - title.size - corner.size]}", corner)
+  add_line(edit text, rule[..width], "")
+  add_line(edit text, "", "")
 }
 
 pub fn Printer.finish(take self) -> Text { take @text }
 
-pub data Entry { heading: Text, paragraphs: List<Paragraph> }
+pub type Heading = Words where it.size + continued.size <= width
+
+pub data Entry { heading: Heading, paragraphs: List<Paragraph> }
 
 // A section that's short enough to print all at once.
 pub data Section { text: Text, page_count: Size }
 
-pub fn Section.new(title: Str, first_page: Size, entries: [Entry]) -> Section {
+// Whether the section fills its pages from this one on, and spoils none of them.
+pub spec fn Section.fills(self, first_page: Int) -> Bool {
+  @page_count > 0 and every cursor: Cursor {
+    end = cursor.after(@text)
+    if Place {}.is_next(first_page, cursor) {
+      end.page == first_page + @page_count - 1 and not end.is_spoiled
+    }
+  }
+}
+
+pub fn Section.new(title: Str, first_page: PageNumber, entries: [Entry]) -> Section {
+  claim result.fills(first_page)
+
   var printer = Printer.new(title, first_page)
   for entry in entries {
-    for at, paragraph in entry.paragraphs { printer.add(entry.heading, paragraph, at == 0) }
+    invariant printer.first_page == first_page and printer.from == Place {}
+
+    for at, paragraph in entry.paragraphs {
+      invariant printer.first_page == first_page and printer.from == Place {}
+
+      printer.add(entry.heading, paragraph, at == 0)
+    }
   }
 
   Section { page_count: printer.place.page + 1, text: printer.finish() }

@@ -20,6 +20,20 @@ spec fn Cursor.after_byte(self, byte: u8) -> Cursor {
   Cursor { ..self, column: @column + 1, is_spoiled: is_spoiled or is_lost }
 }
 
+// Whether printing the text from here ends a line with these words on this page.
+pub spec fn Cursor.finds(self, text: [u8], words: [u8], page: Int) -> Bool {
+  opaque
+
+  any end in 0..=text.size { @ends_with(text[..end], words, page) }
+}
+
+spec fn Cursor.ends_with(self, text: [u8], words: [u8], page: Int) -> Bool {
+  opaque
+
+  start = text.size - words.size - 1
+  start >= 0 and text[start..] == words + ['\n'] and @after(text).page == page
+}
+
 // Whether each byte takes up one column.
 pub spec fn is_plain(text: [u8]) -> Bool {
   every byte in text { ' ' <= byte <= '~' }
@@ -75,5 +89,33 @@ pub proof fn adds_a_line(text: [u8], count: Int, words: [u8]) {
     moves_along(cursor.after(text), words)
     prove (text + words + ['\n'])[..text.size + words.size] == text + words
     unfold cursor.after(text + words + ['\n'])
+  }
+}
+
+pub proof fn feeds_a_page(text: [u8]) {
+  claim every cursor: Cursor {
+    before = cursor.after(text)
+    cursor.after(text + ['\x0c']) == Cursor { page: before.page + 1, is_spoiled: before.is_spoiled }
+  } by {
+    prove (text + ['\x0c'])[..text.size] == text
+    unfold cursor.after(text + ['\x0c'])
+  }
+}
+
+pub proof fn finds_the_last_line(cursor: Cursor, text: [u8], words: [u8]) {
+  require text.size > words.size, text[text.size - words.size - 1..] == words + ['\n']
+  claim cursor.finds(text, words, cursor.after(text).page)
+
+  prove cursor.ends_with(text[..text.size], words, cursor.after(text).page)
+}
+
+pub proof fn still_finds(cursor: Cursor, earlier: [u8], text: [u8], words: [u8], page: Int) {
+  require earlier.is_prefix_of(text), cursor.finds(earlier, words, page)
+  claim cursor.finds(text, words, page)
+
+  prove every end in 0..=earlier.size {
+    if cursor.ends_with(earlier[..end], words, page) { cursor.finds(text, words, page) }
+  } by {
+    prove text[..end] == earlier[..end]
   }
 }
