@@ -2,11 +2,14 @@
 //
 // The puzzles refer to pages at the back, so every section is measured before any is printed. After
 // that, the booklet's pieces can be printed separately, and none has to be kept.
+part proofs/booklet
+
 import parallel
 import ./collection { Collection }
 import ./drawing
 import ./introduction
-import ./pages { PageNumber, Paragraph, Place, Printer }
+import ./pages { PageNumber, Paragraph, Place, Printer, Section }
+import ./paper { Cursor }
 import ./puzzles { Puzzle }
 import ./wording { Stage }
 
@@ -37,49 +40,66 @@ data Measures { starts: List<u32>, pieces: List<Piece>, page_count: Size }
 // `first_pages` and `starts` have an item for each part.
 pub type Booklet {
   collection: Collection,
-  opening: Text,
-  first_pages: List<PageNumber> = [],
-  starts: List<List<u32>> = [],
-  pieces: List<Piece> = [],
+  opening: Section,
+  first_pages: List<PageNumber>,
+  starts: List<List<u32>>,
+  pieces: List<Piece>,
 }
+  claim @opening.fills(1)
+  // Each part begins on the page after the last one's ends.
+  claim are_first_pages(@first_pages, parts.size, @opening.page_count, @collection.puzzles)
+  claim @starts.size == parts.size
+    and every index, own in @starts { are_starts(own, index, @collection.puzzles) }
+  // The pieces have each puzzle's entry in each part, once and in order.
+  claim cover(@pieces, parts.size, @collection.puzzles)
 
 // `recipe` is the command that prints the same booklet again.
 pub fn Booklet.new(take collection: Collection, recipe: Str) -> Booklet {
-  sections = introduction.sections(recipe)
-  var book = Booklet { collection, opening: sections.map(section => section.text).join("") }
-  var page = 1 + sections.sum(section => section.page_count)
-  for measures in take parallel.filled_by(
-    parts.size,
-    index => measure(index, book.collection.puzzles),
-  ) {
-    book.first_pages.push(page)
+  opening = introduction.whole(recipe)
+  all = collection.puzzles
+  var first_pages = List<PageNumber>(), starts = List<List<u32>>(), pieces = List<Piece>()
+  var page = 1 + opening.page_count
+  measured = parallel.filled_by(parts.size, index => measure(index, all))
+  prove every index, measures in measured { measures.are_right(index, all) }
+  for index, measures in measured {
+    invariant page == 1 + opening.page_count + pages_before(index, all)
+    invariant are_first_pages(first_pages, index, opening.page_count, all)
+    invariant starts.size == index
+      and every earlier, own in starts { are_starts(own, earlier, all) }
+    invariant cover(pieces, index, all)
+
+    proof covers_one_more(pieces, measures.pieces, index, all)
+    first_pages.push(page)
     page += measures.page_count
-    book.pieces.extend(measures.pieces)
-    book.starts.push(take measures.starts)
+    pieces.extend(measures.pieces)
+    starts.push(measures.starts)
   }
 
-  book
+  Booklet { collection, opening, first_pages, starts, pieces }
 }
 
 // A puzzle's grid comes after its grade, its page references and a blank line.
 const lines_above_grid = 3
 
 fn measure(index: Size, all: [Puzzle]) -> Measures {
+  require index < parts.size
+  claim result.are_right(index, all)
+
   var starts = List.filled(all.size, u32(0)), pieces = List<Piece>(), scratch = Paragraph.new()
   var place = Place {}, first = 0, from = Place {}
   for at, puzzle in all {
-    match parts[index] {
-      :puzzles => place.pass(lines_above_grid + drawing.grid_height(puzzle.side), true)
-      :answers => place.pass(drawing.answer_height(puzzle.side), true)
-      :hints(stage) => wording.for_each_height(puzzle, stage, edit scratch, (step, height) => {
-        place.pass(height, step == 0)
-        if step == 0 { starts[at] = u32(place.page) }
-      })
-    }
+    invariant place == place_before(index, all, at) and from == place_before(index, all, first)
+    invariant starts.size == all.size
+      and every done in 0..at { starts[done] == start_of(index, all, done) }
+    invariant 0 <= first <= at and (at < all.size or first == at)
+    invariant first == 0 or first == all.size or from.used > 0
+    invariant reach(pieces, index, all, first)
 
-    if parts[index] is not :hints(_) { starts[at] = u32(place.page) }
+    starts[at] = u32(parts[index].pass(edit place, puzzle, edit scratch))
     if place.page - from.page >= piece_pages or at == all.size - 1 {
-      pieces.push(Piece { part: index, first, end: at + 1, from, to: place })
+      piece = Piece { part: index, first, end: at + 1, from, to: place }
+      proof reaches_further(pieces, piece, all)
+      pieces.push(piece)
       (first, from) = (at + 1, place)
     }
   }
@@ -87,47 +107,173 @@ fn measure(index: Size, all: [Puzzle]) -> Measures {
   Measures { starts, pieces, page_count: place.page + 1 }
 }
 
+// Moves past a puzzle's entry without printing it, and returns the page on which that begins.
+inline fn Part.pass(self, edit place: Place, puzzle: Puzzle, edit scratch: Paragraph) -> Size {
+  spec heights = @heights(puzzle)
+  claim place == passed(old place, heights, heights.size)
+  claim result == passed(old place, heights, 1).page
+
+  match self {
+    :puzzles => place.pass(lines_above_grid + drawing.grid_height(puzzle.side), true)
+    :answers => place.pass(drawing.answer_height(puzzle.side), true)
+    :hints(stage) => return pass_hints(edit place, puzzle, stage, edit scratch)
+  }
+
+  place.page
+}
+
+inline fn pass_hints(
+  edit place: Place,
+  puzzle: Puzzle,
+  stage: Stage,
+  edit scratch: Paragraph,
+) -> Size {
+  spec heights = wording.heights(puzzle, stage)
+  claim place == passed(old place, heights, heights.size)
+  claim result == passed(old place, heights, 1).page
+
+  proof puzzles.has_a_hint(puzzle)
+  var step = 0, start = 0
+  for hint in puzzle.script.hints() {
+    invariant 0 <= step <= heights.size and _rest.remaining() == puzzle.script.told()[step..]
+    invariant place == passed(old place, heights, step)
+    invariant step == 0 or start == passed(old place, heights, 1).page
+
+    prove step < heights.size and hint == puzzle.script.told()[step]
+    place.pass(wording.measure_hint(edit scratch, puzzle, stage, step, hint), step == 0)
+    if step == 0 { start = place.page }
+    step += 1
+  }
+
+  start
+}
+
 pub fn Booklet.piece_count(self) -> Size { 1 + @pieces.size }
 
 // Lines average little more than half of the page's width, so a piece seldom outgrows this.
 const piece_bytes = piece_pages * pages.height * pages.width * 3 / 4
 
+// Where the paper has got to after this many pieces. No page is spoiled there.
+spec fn Booklet.cursor_after(self, count: Int) -> Cursor {
+  require 0 <= count <= 1 + @pieces.size
+  claim not result.is_spoiled
+
+  top = Cursor { page: 1 }
+  if count == 0 { return top }
+  if count == 1 { return top.after(@opening.text) }
+  piece = @pieces[count - 2]
+  piece.to.cursor(@first_pages.get(piece.part) else 0)
+}
+
+spec fn heading_of(at: Int) -> [u8] { "PUZZLE ".bytes + signed_decimal(at + 1) }
+
 // The booklet's text is that of its pieces, in order. Only the memory of `buffer` is used.
 pub fn Booklet.piece(self, number: Size, take buffer: Text = "") -> Text {
   require number < @piece_count()
 
-  if number == 0 { return @opening }
-  piece = @pieces[number - 1]
-  part = parts[piece.part]
-  buffer.clear()
-  buffer.reserve(piece_bytes)
-  var printer = Printer.new(part.title(), @first_pages[piece.part], piece.from, buffer)
-  var out = Paragraph.new(), heading = ""
-  all = @collection.puzzles
-  for at in piece.first..piece.end {
-    heading.clear()
-    heading.add("PUZZLE {at + 1}")
-    if part is :hints(stage) {
-      wording.for_each_hint(all[at], stage, edit out, (step, paragraph) => {
-        printer.add(heading, paragraph, step == 0)
-      })
-    } else {
-      out.clear()
-      if part is :puzzles {
-        @add_puzzle(edit out, at)
-      } else {
-        drawing.add_answer(edit out, all[at].side, all[at].answer)
-      }
+  // Each piece carries on from the last and ends where it was measured to, with nothing off a page.
+  claim @cursor_after(number).after(result) == @cursor_after(number + 1)
 
-      printer.add(heading, out, true)
+  // Each entry's heading is on the page that its puzzle refers to.
+  claim if number > 0 {
+    piece = @pieces[number - 1]
+    every at in piece.first..piece.end {
+      @cursor_after(number).finds(result, heading_of(at), @reference(piece.part, at))
     }
   }
 
-  if printer.place != piece.to { panic("a piece doesn't end where it was measured to") }
+  if number == 0 { return @opening.text }
+  piece = @pieces[number - 1]
+  proof follows_the_last_piece(self, number)
+  buffer.clear()
+  buffer.reserve(piece_bytes)
+  var printer = Printer.new(parts[piece.part].title(), @first_pages[piece.part], piece.from, buffer)
+  var out = Paragraph.new(), heading = ""
+  for at in piece.first..piece.end {
+    invariant printer.first_page == @first_pages[piece.part] and printer.from == piece.from
+    invariant printer.place == place_before(piece.part, @collection.puzzles, at)
+    invariant every done in piece.first..at {
+      printer.shows(heading_of(done), @reference(piece.part, done))
+    }
+
+    heading.clear()
+    heading.add("PUZZLE {at + 1}")
+    prove heading.bytes == heading_of(at)
+    spec earlier = printer
+    @add_entry(edit printer, heading, parts[piece.part], at, edit out)
+    prove every done in piece.first..at {
+      printer.shows(heading_of(done), @reference(piece.part, done))
+    } by {
+      pages.still_shows(earlier, printer, heading_of(done), @reference(piece.part, done))
+    }
+  }
+
   printer.finish()
 }
 
+// Prints a puzzle's entry in one part. `out` is scratch space.
+inline fn Booklet.add_entry(
+  self,
+  edit printer: Printer,
+  heading: Str,
+  part: Part,
+  at: Size,
+  edit out: Paragraph,
+) {
+  require at < @collection.puzzles.size
+  proved require pages.is_heading(heading)
+  claim has_entry(old printer, printer, heading, part.heights(@collection.puzzles[at]))
+
+  puzzle = @collection.puzzles[at]
+  out.clear()
+  match part {
+    :puzzles => @add_puzzle(edit out, at)
+    :answers => drawing.add_answer(edit out, puzzle.side, puzzle.answer)
+    :hints(stage) => return add_hints(edit printer, heading, puzzle, stage, edit out)
+  }
+
+  printer.add(heading, out, true)
+}
+
+inline fn add_hints(
+  edit printer: Printer,
+  heading: Str,
+  puzzle: Puzzle,
+  stage: Stage,
+  edit out: Paragraph,
+) {
+  spec heights = wording.heights(puzzle, stage)
+  proved require pages.is_heading(heading)
+  claim has_entry(old printer, printer, heading, heights)
+
+  proof puzzles.has_a_hint(puzzle)
+  var step = 0
+  for hint in puzzle.script.hints() {
+    invariant 0 <= step <= heights.size and _rest.remaining() == puzzle.script.told()[step..]
+    invariant printer.carries_on(old printer)
+      and printer.place == passed(old printer.place, heights, step)
+    invariant step == 0
+      or printer.shows(heading, printer.first_page + passed(old printer.place, heights, 1).page)
+
+    prove step < heights.size and hint == puzzle.script.told()[step]
+    wording.write_hint(edit out, puzzle, stage, step, hint)
+    spec earlier = printer
+    printer.add(heading, out, step == 0)
+    proof pages.still_shows(
+      earlier,
+      printer,
+      heading,
+      printer.first_page + passed(old printer.place, heights, 1).page,
+    )
+    step += 1
+  }
+}
+
 fn Booklet.add_puzzle(self, edit out: Paragraph, at: Size) {
+  require at < @collection.puzzles.size
+  claim out.height
+    == old out.height + lines_above_grid + drawing.grid_height(@collection.puzzles[at].side)
+
   puzzle = @collection.puzzles[at]
   mirrors = puzzle.answer.mirror_count()
   out.add_line((edit text) => {
@@ -145,5 +291,12 @@ fn Booklet.add_puzzle(self, edit out: Paragraph, at: Size) {
 
 // Returns the page on which a puzzle's entry begins, in the part with this index.
 fn Booklet.page_of(self, index: Size, puzzle: Size) -> Int {
+  claim result == @reference(index, puzzle)
+
   @first_pages[index] + @starts[index][puzzle]
+}
+
+spec fn Booklet.reference(self, index: Int, puzzle: Int) -> Int {
+  all = @collection.puzzles
+  1 + @opening.page_count + pages_before(index, all) + start_of(index, all, puzzle)
 }

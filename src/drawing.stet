@@ -42,6 +42,8 @@ pub fn answer_height(side: Side) -> Size { side + 1 }
 
 // Draws a grid that's large enough to write in, with each beam's label at both of its ends.
 pub fn add_grid(edit out: Paragraph, side: Side, clues: [Clue], shown: Layout = Layout {}) {
+  claim out.height == old out.height + grid_height(side)
+
   labels = Labels.of(clues)
   out.add_line((edit text) => {
     text.add("       ")
@@ -76,6 +78,8 @@ pub fn add_grid(edit out: Paragraph, side: Side, clues: [Clue], shown: Layout = 
 
 // Draws an answer small, to save paper.
 pub fn add_answer(edit out: Paragraph, side: Side, layout: Layout) {
+  claim out.height == old out.height + answer_height(side)
+
   out.add_line((edit text) => {
     text.add("    ")
     for column in 0..side { text.add(" {column_name(column)}") }

@@ -9,7 +9,16 @@ import ./puzzles { Puzzle }
 import ./wording
 
 // `recipe` is the command that prints the same booklet again.
-pub fn sections(recipe: Str) -> List<Section> {
+pub fn whole(recipe: Str) -> Section {
+  claim result.fills(1)
+
+  [first, second] = sections(recipe)
+  first.followed_by(second)
+}
+
+fn sections(recipe: Str) -> [Section; 2] {
+  claim result[0].fills(1) and result[1].fills(1 + result[0].page_count)
+
   first = Section.new("MIRROR PUZZLES", 1, [rules(), example()])
   help = [advice(), about_hints(), about_grades(), about_copies(recipe)]
   [first, Section.new("IF YOU GET STUCK", 1 + first.page_count, help)]

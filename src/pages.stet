@@ -134,6 +134,7 @@ pub spec fn runs(text: [u8], first_page: Int, from: Place, to: Place) -> Bool {
 // it unless it's at the top.
 pub inline fn Place.pass(edit self, lines: Size, begins_entry: Bool) {
   require lines < body_height
+  claim self == (old self).after(lines, begins_entry)
 
   needed = lines + Int(begins_entry) + Int(begins_entry and @used > 0)
   if @used + needed <= body_height {
@@ -143,18 +144,15 @@ pub inline fn Place.pass(edit self, lines: Size, begins_entry: Bool) {
   }
 }
 
-// Where `pass` goes.
+// Where `pass` goes. If that would panic, this stays put.
 pub spec fn Place.after(self, lines: Int, begins_entry: Bool) -> Place {
   opaque
 
-  @passed(Size.of(lines) else 0, begins_entry) else self
-}
-
-// Only proofs call this, and to them it's none if `pass` panics.
-fn Place.passed(self, lines: Size, begins_entry: Bool) -> Place? {
-  var place = self
-  place.pass(lines, begins_entry)
-  place
+  if not (0 <= lines < body_height) { return self }
+  used = @used + lines + if not begins_entry { 0 } else if @used == 0 { 1 } else { 2 }
+  if used <= body_height { return Place { page: @page, used } }
+  page = Size.of(@page + 1) else return self
+  Place { page, used: lines + 1 }
 }
 
 pub type PageNumber = Size where it >= 1
@@ -195,9 +193,8 @@ pub spec fn is_heading(heading: [u8]) -> Bool {
 
 pub inline fn Printer.add(edit self, heading: Str, paragraph: Paragraph, begins_entry: Bool) {
   proved require is_heading(heading)
-  claim @first_page == old @first_page and @from == old @from
+  claim @carries_on(old self)
   claim @place == (old @place).after(paragraph.height, begins_entry)
-  claim (old @text).bytes.is_prefix_of(@text)
   claim if begins_entry { @shows(heading, @first_page + @place.page) }
 
   before = @place
@@ -228,6 +225,13 @@ pub inline fn Printer.add(edit self, heading: Str, paragraph: Paragraph, begins_
   proof if begins_entry {
     shows_its_last_line(headed, @text, @first_page, @from, top, heading)
   }
+}
+
+// Whether this is the earlier printer, with only more text added.
+pub spec fn Printer.carries_on(self, earlier: Printer) -> Bool {
+  @first_page == earlier.first_page
+    and @from == earlier.from
+    and earlier.text.bytes.is_prefix_of(@text)
 }
 
 // Whether the text that's been printed has this line on this page.
@@ -300,4 +304,13 @@ pub fn Section.new(title: Str, first_page: PageNumber, entries: [Entry]) -> Sect
   }
 
   Section { page_count: printer.place.page + 1, text: printer.finish() }
+}
+
+pub fn Section.followed_by(self, next: Section) -> Section {
+  claim every page: PageNumber {
+    if @fills(page) and next.fills(page + @page_count) { result.fills(page) }
+  }
+
+  proof print_in_turn(@text, next.text)
+  Section { text: @text + next.text, page_count: @page_count + next.page_count }
 }

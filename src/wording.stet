@@ -16,45 +16,9 @@ pub table Stage | title: Str {
   marks         | "THIRD HINTS: WHAT TO WRITE IN"
 }
 
-// Visits a paragraph for each of the puzzle's hints, with the hint's place among them. A hint has
-// the same number at every stage. `out` is scratch space.
-pub inline fn for_each_hint(
-  puzzle: Puzzle,
-  stage: Stage,
-  edit out: Paragraph,
-  visit: fn(Size, Paragraph),
-) {
-  var at = 0
-  for hint in puzzle.script.hints() {
-    invariant 0 <= at <= puzzle.script.told().size
-      and _rest.remaining() == puzzle.script.told()[at..]
-
-    prove at < puzzle.script.told().size and hint == puzzle.script.told()[at]
-    write_hint(edit out, puzzle, stage, at, hint)
-    visit(at, out)
-    at += 1
-  }
-}
-
-// Visits the heights of the same paragraphs. It only writes those in which a line might wrap.
-pub inline fn for_each_height(
-  puzzle: Puzzle,
-  stage: Stage,
-  edit out: Paragraph,
-  visit: fn(Size, Size),
-) {
-  var at = 0
-  for hint in puzzle.script.hints() {
-    invariant 0 <= at <= puzzle.script.told().size
-      and _rest.remaining() == puzzle.script.told()[at..]
-
-    prove at < puzzle.script.told().size and hint == puzzle.script.told()[at]
-    visit(at, measure_hint(edit out, puzzle, stage, at, hint))
-    at += 1
-  }
-}
-
-inline fn measure_hint(
+// Returns the height that write_hint gives. It only writes the hint, in `out`, if a line might
+// wrap.
+pub inline fn measure_hint(
   edit out: Paragraph,
   puzzle: Puzzle,
   stage: Stage,
@@ -92,7 +56,9 @@ inline fn listing_height(routes: Listing) -> Size? {
   routes.count + Int(routes.count != 1)
 }
 
-inline fn write_hint(edit out: Paragraph, puzzle: Puzzle, stage: Stage, at: Size, hint: Told) {
+// Puts the puzzle's hint with this place among them in `out`. It has the same number at every
+// stage.
+pub inline fn write_hint(edit out: Paragraph, puzzle: Puzzle, stage: Stage, at: Size, hint: Told) {
   claim out.height == height_of(puzzle, stage, at, hint)
 
   out.clear()
@@ -100,7 +66,7 @@ inline fn write_hint(edit out: Paragraph, puzzle: Puzzle, stage: Stage, at: Size
 }
 
 // The lines that a hint takes. Measuring it and writing it both claim to give this.
-spec fn height_of(puzzle: Puzzle, stage: Stage, at: Int, hint: Told) -> Int {
+pub spec fn height_of(puzzle: Puzzle, stage: Stage, at: Int, hint: Told) -> Int {
   opaque
 
   claim result >= 0
@@ -142,7 +108,11 @@ inline fn add_hint(edit out: Paragraph, puzzle: Puzzle, stage: Stage, at: Size, 
 
 pub fn paragraphs(puzzle: Puzzle, stage: Stage) -> List<Paragraph> {
   var all = List<Paragraph>(), scratch = Paragraph.new()
-  for_each_hint(puzzle, stage, edit scratch, (_, paragraph) => all.push(paragraph))
+  for hint in puzzle.script.hints() {
+    write_hint(edit scratch, puzzle, stage, all.size, hint)
+    all.push(scratch)
+  }
+
   all
 }
 

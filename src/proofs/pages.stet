@@ -61,7 +61,11 @@ proof fn lines_move_down(text: [u8], added: [u8], lines: Int) {
   require is_lines(added, lines)
   claim moves_down(text, text + added, lines)
 
-  prove every cursor: Cursor {
+  print_in_turn(text, added)
+}
+
+proof fn print_in_turn(text: [u8], added: [u8]) {
+  claim every cursor: Cursor {
     cursor.after(text + added) == cursor.after(text).after(added)
   } by {
     paper.prints_in_turn(cursor, text, added)
@@ -116,5 +120,16 @@ proof fn shows_its_last_line(
   prove every cursor: Cursor { cursor.finds(text, line, cursor.after(headed).page) } by {
     paper.finds_the_last_line(cursor, headed, line)
     paper.still_finds(cursor, headed, text, line, cursor.after(headed).page)
+  }
+}
+
+pub proof fn still_shows(earlier: Printer, printer: Printer, line: [u8], page: Int) {
+  require printer.carries_on(earlier)
+  claim if earlier.shows(line, page) { printer.shows(line, page) } by {
+    prove every cursor: Cursor {
+      if cursor.finds(earlier.text, line, page) { cursor.finds(printer.text, line, page) }
+    } by {
+      paper.still_finds(cursor, earlier.text, printer.text, line, page)
+    }
   }
 }

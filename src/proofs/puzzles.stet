@@ -19,6 +19,13 @@ proof fn told_hints_are_forced(
   unfold hints_are_forced(side, clues, told, answer)
 }
 
+pub proof fn has_a_hint(puzzle: Puzzle) {
+  claim puzzle.script.told().size > 0
+
+  unfold hints_are_forced(puzzle.side, puzzle.script.shown(), puzzle.script.told(), puzzle.answer)
+  prove grid.all_squares(puzzle.side) != 0 by bits
+}
+
 // Whether the marks are true of the answer, and are all on these squares.
 spec fn are_part_of(marks: Marks, answer: Layout, settled: Squares) -> Bool {
   marks.allows(answer) and marks.settled & ~settled == 0

@@ -1,0 +1,142 @@
+// Where each entry of a booklet belongs. Measuring and printing are both proved to agree with this.
+part of booklet
+
+// The heights of the paragraphs in a puzzle's entry.
+spec fn Part.heights(self, puzzle: Puzzle) -> [Int] {
+  match self {
+    :puzzles => [lines_above_grid + drawing.grid_height(puzzle.side)]
+    :answers => [drawing.answer_height(puzzle.side)]
+    :hints(stage) => wording.heights(puzzle, stage)
+  }
+}
+
+// The place after the first `count` paragraphs of an entry.
+spec fn passed(from: Place, heights: [Int], count: Int) -> Place {
+  if not (0 < count <= heights.size) { return from }
+  passed(from, heights, count - 1).after(heights[count - 1], count == 1)
+}
+
+// Whether the printer has added an entry with paragraphs of these heights.
+spec fn has_entry(earlier: Printer, printer: Printer, heading: [u8], heights: [Int]) -> Bool {
+  printer.carries_on(earlier)
+    and printer.place == passed(earlier.place, heights, heights.size)
+    and printer.shows(heading, printer.first_page + passed(earlier.place, heights, 1).page)
+}
+
+spec fn heights_of(index: Int, all: [Puzzle], at: Int) -> [Int] {
+  if 0 <= index < parts.size and 0 <= at < all.size { parts[index].heights(all[at]) } else { [] }
+}
+
+spec fn place_before(index: Int, all: [Puzzle], at: Int) -> Place {
+  if at <= 0 { return Place {} }
+  heights = heights_of(index, all, at - 1)
+  passed(place_before(index, all, at - 1), heights, heights.size)
+}
+
+// The page on which an entry begins, counted from its part's first.
+spec fn start_of(index: Int, all: [Puzzle], at: Int) -> Int {
+  passed(place_before(index, all, at), heights_of(index, all, at), 1).page
+}
+
+spec fn pages_before(index: Int, all: [Puzzle]) -> Int {
+  claim result >= 0
+
+  if index <= 0 { return 0 }
+  pages_before(index - 1, all) + place_before(index - 1, all, all.size).page + 1
+}
+
+spec fn are_first_pages(numbers: [PageNumber], count: Int, opening: Int, all: [Puzzle]) -> Bool {
+  numbers.size == count
+    and every index, page in numbers { page == 1 + opening + pages_before(index, all) }
+}
+
+spec fn are_starts(starts: [u32], index: Int, all: [Puzzle]) -> Bool {
+  opaque
+
+  starts.size == all.size and every at, page in starts { page == start_of(index, all, at) }
+}
+
+spec fn Measures.are_right(self, index: Int, all: [Puzzle]) -> Bool {
+  are_starts(@starts, index, all)
+    and reach(@pieces, index, all, all.size)
+    and @page_count == place_before(index, all, all.size).page + 1
+}
+
+spec fn Piece.is_right(self, all: [Puzzle]) -> Bool {
+  opaque
+
+  @part < parts.size
+    and @first < @end <= all.size
+    and (@first == 0 or @from.used > 0)
+    and @from == place_before(@part, all, @first)
+    and @to == place_before(@part, all, @end)
+}
+
+spec fn Piece.comes_after(self, last: Piece, all: [Puzzle]) -> Bool {
+  if last.end == all.size {
+    @part == last.part + 1 and @first == 0
+  } else {
+    @part == last.part and @first == last.end
+  }
+}
+
+spec fn are_in_turn(pieces: [Piece], all: [Puzzle]) -> Bool {
+  every at, piece in pieces {
+    piece.is_right(all) and (at == 0 or piece.comes_after(pieces[at - 1], all))
+  }
+}
+
+// Whether the pieces run from the start of one part to the entry `end` of another.
+spec fn span(pieces: [Piece], first_part: Int, last_part: Int, all: [Puzzle], end: Int) -> Bool {
+  last = pieces.last() else return end == 0
+  are_in_turn(pieces, all)
+    and pieces[0].part == first_part
+    and pieces[0].first == 0
+    and last.part == last_part
+    and last.end == end
+    and end > 0
+}
+
+// Whether the pieces have the entries of one part, as far as `end`.
+spec fn reach(pieces: [Piece], index: Int, all: [Puzzle], end: Int) -> Bool {
+  opaque
+
+  span(pieces, index, index, all, end)
+}
+
+// Whether the pieces have all the entries of the first `count` parts.
+spec fn cover(pieces: [Piece], count: Int, all: [Puzzle]) -> Bool {
+  opaque
+
+  if count == 0 { pieces.size == 0 } else { span(pieces, 0, count - 1, all, all.size) }
+}
+
+proof fn reaches_further(pieces: [Piece], piece: Piece, all: [Puzzle]) {
+  require reach(pieces, piece.part, all, piece.first), piece.is_right(all)
+  claim reach(pieces + [piece], piece.part, all, piece.end)
+}
+
+proof fn covers_one_more(pieces: [Piece], more: [Piece], index: Size, all: [Puzzle]) {
+  require cover(pieces, index, all), reach(more, index, all, all.size)
+  claim cover(pieces + more, index + 1, all)
+}
+
+proof fn follows_the_last_piece(book: Booklet, number: Int) {
+  require 0 < number <= book.pieces.size
+
+  spec piece = book.pieces[number - 1]
+  spec all = book.collection.puzzles
+  claim piece.part < parts.size and piece.first < piece.end <= all.size
+  claim piece.from == place_before(piece.part, all, piece.first)
+  claim piece.to == place_before(piece.part, all, piece.end)
+  claim piece.from.is_next(book.first_pages[piece.part], book.cursor_after(number))
+
+  unfold cover(book.pieces, parts.size, all)
+  prove piece.is_right(all)
+  unfold piece.is_right(all)
+  if number > 1 {
+    last = book.pieces[number - 2]
+    prove last.is_right(all) and piece.comes_after(last, all)
+    unfold last.is_right(all)
+  }
+}
