@@ -95,17 +95,59 @@ fn Printed.cases(self, beam: Str, before: Case) -> List<Case> {
   plain.completions(@side, clue, before.0, before.1)
 }
 
+// Reads words such as "the top of column c".
+fn gate_named(name: Str) -> Gate {
+  match name.words().list() {
+    ["the", "top", "of", "column", letter] => Gate { edge: :north, line: letter[0] - 'a' }
+    ["the", "bottom", "of", "column", letter] => Gate { edge: :south, line: letter[0] - 'a' }
+    ["the", "left", "of", "row", digit] => Gate { edge: :west, line: digit[0] - '1' }
+    ["the", "right", "of", "row", digit] => Gate { edge: :east, line: digit[0] - '1' }
+    else => panic("that isn't a place on the border")
+  }
+}
+
+// Checks that a second hint's words on one beam give each of its routes once, from the end that
+// they name. Returns the routes in the order that they're printed.
+fn Printed.listed(self, beam: Str, before: Case, listing: Str) -> List<Case> {
+  rest = listing.strip_prefix("{beam}, from ") else panic("it's about another beam")
+  (name, some(list)) = rest.cut(',') else panic("it doesn't say where the beam goes")
+  start = gate_named(name)
+  expect start == @clues[beam].entry or start == @clues[beam].exit
+
+  cases = @cases(beam, before)
+  items = list.split('(').list()[Int(cases.size > 1)..]
+  var found = List<Case>()
+  for at, item in items {
+    expect cases.size == 1 or item.starts_with("{at + 1}) ")
+    path = item.words().filter_map(square_named).map(square => u8(square.trailing_zeros()))
+    expect path.is_empty() == item.contains("goes straight across")
+    route = cases.first_where(case => plain.bounce_squares(@side, case.0, start) == path)
+      else panic("a route is listed that the beam can't take")
+    expect not found.has(route)
+    found.push(route)
+  }
+
+  expect found.size == cases.size
+  found
+}
+
 // Checks one step, given its three hints, and pencils it in.
 fn Printed.take_step(self, edit pencilled: Case, first: Str, second: Str, third: Str) {
   words = first.words().list()
-  var cases = @cases(words[1], pencilled)
+  (lists, crossing_out) = second.cut_text("Cross out ")
+  listings = lists.split_text("Beam ").list()
+  expect listings[0] == "" and listings.size == 2 + Int(words.has("Can"))
+  expect (crossing_out is not none) == words.has("Can")
+
+  var cases = @listed(words[1], pencilled, listings[1])
   expect cases.size == if first.contains("only one route") { 1 } else { numbers_in(first)[0] }
-  expect second.starts_with("Beam {words[1]},")
-  if words.find("Can") is some(at) {
+  if words.find("Can") is some(at) and crossing_out is some(sentence) {
     other = words[at + 2]
+    _ = @listed(other, pencilled, listings[2])
+    expect sentence.starts_with("{words[1]}'s (") and sentence.contains(" leave {other} no route.")
     open = cases.filter(case => not @cases(other, case).is_empty())
-    crossed_out = second.cut_text("Cross out").1 else panic("the second hint should say which")
-    expect crossed_out.count("(") == cases.size - open.size
+    expect sentence.count("(") == cases.size - open.size
+    for place, case in cases { expect sentence.contains("({place + 1})") != open.has(case) }
     cases = open
   }
 
@@ -128,11 +170,15 @@ fn check_puzzle(all_pages: [List<Text>], number: Int) -> (Side, Layout, Int) {
   expect references.map(n => first_word(all_pages[n - 1]))
     == ["FIRST", "SECOND", "THIRD", "ANSWERS"]
 
+  // Nothing is given away beside the puzzle, or by a first hint.
   puzzle = read_grid(lines[2..])
+  expect lines.size <= 2 * puzzle.side + 6
+  expect not lines.any(line => line.contains("/") or line.contains(`\`))
   stages = references[..3].map(n => read_steps(entry_on(all_pages, n, number)))
   expect stages.all(steps => steps.size == stages[0].size)
   var pencilled: Case = (Layout {}, 0)
   for at, first in stages[0] {
+    expect first.words().filter_map(square_named).is_empty()
     puzzle.take_step(edit pencilled, first, stages[1][at], stages[2][at])
   }
 
@@ -153,6 +199,16 @@ fn check_booklet(count: collection.Count, wanted: [Level], seed: u64) {
   for at, page in all_pages {
     expect page.size <= 60 and page.all(line => line.size <= 72)
     expect page[0].ends_with(" Page {at + 1}")
+  }
+
+  // Each part has a run of pages to itself, with every puzzle once and in order.
+  runs = all_pages.chunks_by(page => first_word(page)).list()
+  expect runs.map(run => first_word(run[0]))
+    == ["MIRROR", "IF", "PUZZLES", "FIRST", "SECOND", "THIRD", "ANSWERS"]
+  for run in runs[2..] {
+    numbers =
+      run.flat_map(page => page.filter_map(line => (try line.strip_prefix("PUZZLE ")).to_int()))
+    expect numbers == List.filled_by(count, at => at + 1)
   }
 
   var seen = Set<(Side, Layout)>(), difficulties = List<Int>()

@@ -73,6 +73,16 @@ pub fn trace(side: Side, mirrors: Layout, entry: Gate) -> Clue {
   }
 }
 
+pub fn bounce_squares(side: Side, mirrors: Layout, entry: Gate) -> List<u8> {
+  var walker = Walker.entering(side, entry), squares = List<u8>()
+  while walker.exit(side) is none {
+    square = u8(8 * walker.row + walker.column)
+    if walker.step(mirrors) { squares.push(square) }
+  }
+
+  squares
+}
+
 pub fn fits(side: Side, mirrors: Layout, clues: [Clue]) -> Bool {
   clues.all(clue => trace(side, mirrors, clue.entry) == clue)
 }

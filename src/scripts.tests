@@ -3,23 +3,12 @@ import ./plain
 import ./plain_setter
 import ./plain_beams
 
-// Returns the squares on which a beam bounces, by walking from one square to the next.
-fn plain_bounces(side: Side, layout: grid.Layout, entry: Gate) -> List<u8> {
-  var walker = plain.Walker.entering(side, entry), squares = List<u8>()
-  while walker.exit(side) is none {
-    square = u8(8 * walker.row + walker.column)
-    if walker.step(layout) { squares.push(square) }
-  }
-
-  squares
-}
-
 fn check_listing(side: Side, clues: [Clue], listing: Listing, choices: Choices) {
   entry = clues[choices.beam].entry
   expect listing.beam == choices.beam and listing.entry == entry
   expect listing.count == choices.routes.all.size
   for at, route in choices.routes.all {
-    expect listing.route(at) == plain_bounces(side, route.layout, entry)
+    expect listing.route(at) == plain.bounce_squares(side, route.layout, entry)
   }
 }
 
