@@ -33,6 +33,12 @@ spec fn is_told_from(side: Side, script: Script, steps: [Hint]) -> Bool {
     and scripts.tell_all(side, script.shown(), script.told(), steps)
 }
 
+spec fn Puzzle.is_within(self, limits: Limits) -> Bool {
+  any steps: List<Hint> {
+    is_told_from(@side, @script, steps) and every hint in steps { hint.is_within(limits) }
+  }
+}
+
 spec fn hints_are_forced(side: Side, clues: [Clue], told: [Told], answer: Layout) -> Bool {
   opaque
 
@@ -74,6 +80,8 @@ pub fn Puzzle.of(board: Board, shown: Beams, limits: Limits) -> Puzzle? {
 
 // The answer comes from the clues alone, and by two methods that have to agree.
 fn Puzzle.from_plan(side: Side, clues: [Clue], plan: Plan, limits: Limits) -> Puzzle {
+  claim result.is_within(limits) and result.side == side and result.score == plan.score
+
   steps =
     hints.work_out(side, clues, plan.steps, limits) else panic("the plan doesn't solve the clues")
   script = Script.new(side, clues, steps)
@@ -92,6 +100,11 @@ pub fn Puzzle.level(self) -> Level { Level.of_score(@score) }
 
 // Makes one try at a puzzle of this level. About half of all tries come out too easy or too hard.
 pub fn try_to_set(level: Level, edit rng: Rng) -> Puzzle? {
+  // No hint takes more work than the level that's printed beside the puzzle allows.
+  claim if result is some(puzzle) {
+    puzzle.level() == level and puzzle.side == level.side and puzzle.is_within(level.limits())
+  }
+
   var solver = Solver.new()
   board = Board.new(level.side, try grow_layout(level, edit solver, edit rng))
   shown = if level.hides_beams() {

@@ -167,6 +167,25 @@ spec fn moved_spot(side: Side, spot: Spot, symmetry: Symmetry) -> Spot {
   Spot { row: column, column: row, heading: rules.turn(heading, :falling) }
 }
 
+// A slip in moved_spot could leave no clue the image of any other, and the claims about images with
+// nothing to say. So this pins down a quarter turn and a reflection, which between them make the
+// rest.
+pub proof fn gates_move_as_on_paper(side: Side, line: grid.Line) {
+  require line < side
+
+  spec back = side - 1 - line
+  spec clockwise = Symmetry { flips_rows: true, flips_columns: false, transposes: true }
+  spec sideways = Symmetry { flips_rows: false, flips_columns: true, transposes: false }
+  claim moves_gate(side, Gate { edge: :north, line }, Gate { edge: :east, line }, clockwise)
+  claim moves_gate(side, Gate { edge: :east, line }, Gate { edge: :south, line: back }, clockwise)
+  claim moves_gate(side, Gate { edge: :south, line }, Gate { edge: :west, line }, clockwise)
+  claim moves_gate(side, Gate { edge: :west, line }, Gate { edge: :north, line: back }, clockwise)
+  claim moves_gate(side, Gate { edge: :north, line }, Gate { edge: :north, line: back }, sideways)
+  claim moves_gate(side, Gate { edge: :east, line }, Gate { edge: :west, line }, sideways)
+  claim moves_gate(side, Gate { edge: :south, line }, Gate { edge: :south, line: back }, sideways)
+  claim moves_gate(side, Gate { edge: :west, line }, Gate { edge: :east, line }, sideways)
+}
+
 // If two puzzles each have one answer, a symmetry of their clues is one of their answers too.
 pub proof fn answers_turn_with_clues(
   side: Side,
