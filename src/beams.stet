@@ -22,6 +22,7 @@ pub inline fn follow(side: Side, layout: Layout, entry: Gate, edit path: List<u8
   spec var done = 0
   proof scans.enters(side, entry)
   loop {
+    // The ray is the beam that the rules have at `spot`.
     invariant scans.is_ray_of(side, ray, spot)
     invariant every clue: Clue {
       if clue.entry == entry and rules.fits(side, layout, clue) {

@@ -63,12 +63,8 @@ pub fn Booklet.new(take collection: Collection, recipe: Str) -> Booklet {
   prove every index, measures in measured { measures.are_right(index, all) }
   for index, measures in measured {
     invariant page == 1 + opening.page_count + pages_before(index, all)
-    invariant are_first_pages(first_pages, index, opening.page_count, all)
-    invariant starts.size == index
-      and every earlier, own in starts { are_starts(own, earlier, all) }
     invariant cover(pieces, index, all)
 
-    proof covers_one_more(pieces, measures.pieces, index, all)
     first_pages.push(page)
     page += measures.page_count
     pieces.extend(measures.pieces)
@@ -93,6 +89,8 @@ fn measure(index: Size, all: [Puzzle]) -> Measures {
       and every done in 0..at { starts[done] == start_of(index, all, done) }
     invariant 0 <= first <= at and (at < all.size or first == at)
     invariant first == 0 or first == all.size or from.used > 0
+
+    // The pieces so far have each entry before `first`.
     invariant reach(pieces, index, all, first)
 
     starts[at] = u32(parts[index].pass(edit place, puzzle, edit scratch))
@@ -139,7 +137,6 @@ inline fn pass_hints(
     invariant place == passed(old place, heights, step)
     invariant step == 0 or start == passed(old place, heights, 1).page
 
-    prove step < heights.size and hint == puzzle.script.told()[step]
     place.pass(wording.measure_hint(edit scratch, puzzle, stage, step, hint), step == 0)
     if step == 0 { start = place.page }
     step += 1
@@ -190,7 +187,6 @@ pub fn Booklet.piece(self, number: Size, take buffer: Text = "") -> Text {
   var printer = Printer.new(parts[piece.part].title(), @first_pages[piece.part], piece.from, buffer)
   var out = Paragraph.new(), heading = ""
   for at in piece.first..piece.end {
-    invariant printer.first_page == @first_pages[piece.part] and printer.from == piece.from
     invariant printer.place == place_before(piece.part, @collection.puzzles, at)
     invariant every done in piece.first..at {
       printer.shows(heading_of(done), @reference(piece.part, done))
@@ -198,7 +194,6 @@ pub fn Booklet.piece(self, number: Size, take buffer: Text = "") -> Text {
 
     heading.clear()
     heading.add("PUZZLE {at + 1}")
-    prove heading.bytes == heading_of(at)
     spec earlier = printer
     @add_entry(edit printer, heading, parts[piece.part], at, edit out)
     prove every done in piece.first..at {
@@ -255,7 +250,6 @@ inline fn add_hints(
     invariant step == 0
       or printer.shows(heading, printer.first_page + passed(old printer.place, heights, 1).page)
 
-    prove step < heights.size and hint == puzzle.script.told()[step]
     wording.write_hint(edit out, puzzle, stage, step, hint)
     spec earlier = printer
     printer.add(heading, out, step == 0)

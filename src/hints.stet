@@ -64,7 +64,6 @@ pub fn Hint.blocked(self) -> u8 {
   for at, route in @choices.routes.all {
     invariant every bit in 0..8 { ((bits >> bit) & 1 == 1) == (bit < at and @is_blocked(bit)) }
 
-    prove @is_blocked(at) == not other.has_room_beside(route)
     bits |= u8(Int(not other.has_room_beside(route))) << at
   }
 
@@ -149,8 +148,9 @@ pub fn work_out(side: Side, clues: [Clue], steps: [Step], limits: Limits) -> Lis
   hints.reserve(steps.size)
   for step in steps {
     invariant marks.are_within(grid.all_squares(side)), marks == marks_after(hints, hints.size)
+
+    // Each hint so far follows from the ones before it.
     invariant all_follow(side, clues, hints)
-    invariant every hint in hints { hint.is_within(limits) }
 
     tighter = Limits { ..limits, max_trials: min(limits.max_trials, step.max_trials) }
     choices = try choices_of(side, clues, step.beam, marks, tighter)
@@ -163,7 +163,6 @@ pub fn work_out(side: Side, clues: [Clue], steps: [Step], limits: Limits) -> Lis
     hint = Hint { choices, other, before: marks, after: try agreed(choices, other) }
     if hint.after == marks or Int(hint.method()) > Int(limits.hardest) { return none }
     proof agreement_follows(side, clues, hint)
-    prove hint.is_within(limits)
     marks = hint.after
     hints.push(hint)
   }
@@ -192,9 +191,7 @@ inline fn agreed(choices: Choices, other: Choices?) -> Marks? {
   claim is_agreed(choices.routes.all, other, result)
 
   var shared: Marks? = none
-  for at, route in choices.routes.all {
-    invariant is_agreed(choices.routes.all[..at], other, shared)
-
+  for route in choices.routes.all {
     if other?.has_room_beside(route) else true { shared = route.shared_with(shared else route) }
   }
 

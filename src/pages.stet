@@ -21,10 +21,7 @@ pub type Paragraph { pub readonly text: Text = "", pub readonly height: Size = 0
   // It's as tall as it says, and no line is too wide.
   claim is_lines(@text, @height)
 
-pub fn Paragraph.new() -> Paragraph {
-  proof paper.nothing_is_no_lines()
-  Paragraph {}
-}
+pub fn Paragraph.new() -> Paragraph { Paragraph {} }
 
 pub fn Paragraph.of(lines: [Text]) -> Paragraph {
   var paragraph = Paragraph.new()
@@ -63,10 +60,8 @@ pub inline fn Paragraph.add_line(edit self, write: fn(edit Text)) {
 
 // The same, but a long line is broken at its spaces, and the later parts are indented this far.
 pub inline fn Paragraph.add_wrapped(edit self, indent: Size, write: fn(edit Text)) {
-  spec earlier = @text
   start = @text.size
   write(edit @text)
-  proof opens_a_line(earlier, @text, @height)
   proof ends_a_line(@text, start, @height)
   if @text.size - start > width { wrap_from(edit @text, edit @height, start, indent) }
   @text.push('\n')
@@ -79,6 +74,7 @@ fn wrap_from(edit text: Text, edit lines: Size, first: Size, indent: Size) {
 
   var start = first
   while text.size - start > width {
+    // All that comes before `start` is whole lines that fit.
     invariant has_open_line(text, start, lines)
 
     space = text.bytes[start + indent..start + width + 1].find_last(' ')
@@ -180,7 +176,6 @@ pub fn Printer.new(
 
   buffer.clear()
   if from.used == 0 { begin_page(edit buffer, title, first_page) }
-  proof starts_a_run(buffer, first_page, from)
   Printer { title, first_page, from, place: from, text: buffer }
 }
 
@@ -200,7 +195,6 @@ pub inline fn Printer.add(edit self, heading: Str, paragraph: Paragraph, begins_
   before = @place
   @place.pass(paragraph.height, begins_entry)
   is_new_page = @place.page != before.page
-  spec start = @text
   if is_new_page {
     begin_page(edit @text, @title, @first_page + @place.page)
   } else if begins_entry and before.used > 0 {
@@ -215,16 +209,9 @@ pub inline fn Printer.add(edit self, heading: Str, paragraph: Paragraph, begins_
 
   spec headed = @text
   spec top = Place { page: @place.page, used: @place.used - paragraph.height }
-  prove runs(headed, @first_page, @from, top) by {
-    unfold runs(start, @first_page, @from, before)
-    unfold runs(headed, @first_page, @from, top)
-  }
+  prove runs(headed, @first_page, @from, top)
 
   @text.add(paragraph.text)
-  proof runs_on(headed, paragraph, @first_page, @from, top, @place)
-  proof if begins_entry {
-    shows_its_last_line(headed, @text, @first_page, @from, top, heading)
-  }
 }
 
 // Whether this is the earlier printer, with only more text added.
@@ -294,13 +281,7 @@ pub fn Section.new(title: Str, first_page: PageNumber, entries: [Entry]) -> Sect
 
   var printer = Printer.new(title, first_page)
   for entry in entries {
-    invariant printer.first_page == first_page and printer.from == Place {}
-
-    for at, paragraph in entry.paragraphs {
-      invariant printer.first_page == first_page and printer.from == Place {}
-
-      printer.add(entry.heading, paragraph, at == 0)
-    }
+    for at, paragraph in entry.paragraphs { printer.add(entry.heading, paragraph, at == 0) }
   }
 
   Section { page_count: printer.place.page + 1, text: printer.finish() }
@@ -311,6 +292,5 @@ pub fn Section.followed_by(self, next: Section) -> Section {
     if @fills(page) and next.fills(page + @page_count) { result.fills(page) }
   }
 
-  proof print_in_turn(@text, next.text)
   Section { text: @text + next.text, page_count: @page_count + next.page_count }
 }

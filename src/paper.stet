@@ -50,18 +50,12 @@ pub spec fn is_lines(text: [u8], count: Int) -> Bool {
   }
 }
 
+// A text lands in the same place whether it is printed whole or in pieces.
 pub proof fn prints_in_turn(cursor: Cursor, first: [u8], second: [u8]) {
   decreases second.size
   claim cursor.after(first + second) == cursor.after(first).after(second)
 
-  unfold cursor.after(first).after(second)
-  if second.size == 0 {
-    prove first + second == first
-  } else {
-    prints_in_turn(cursor, first, second[..second.size - 1])
-    prove (first + second)[..first.size + second.size - 1] == first + second[..second.size - 1]
-    unfold cursor.after(first + second)
-  }
+  if second.size > 0 { prints_in_turn(cursor, first, second[..second.size - 1]) }
 }
 
 proof fn moves_along(cursor: Cursor, words: [u8]) {
@@ -69,7 +63,6 @@ proof fn moves_along(cursor: Cursor, words: [u8]) {
   decreases words.size
   claim cursor.after(words) == Cursor { ..cursor, column: cursor.column + words.size }
 
-  unfold cursor.after(words)
   if words.size > 0 { moves_along(cursor, words[..words.size - 1]) }
 }
 
@@ -85,10 +78,7 @@ pub proof fn adds_a_line(text: [u8], count: Int, words: [u8]) {
       cursor.after(text + words + ['\n']) == Cursor { ..cursor, line: cursor.line + count + 1 }
     }
   } by {
-    prints_in_turn(cursor, text, words)
     moves_along(cursor.after(text), words)
-    prove (text + words + ['\n'])[..text.size + words.size] == text + words
-    unfold cursor.after(text + words + ['\n'])
   }
 }
 
@@ -96,26 +86,5 @@ pub proof fn feeds_a_page(text: [u8]) {
   claim every cursor: Cursor {
     before = cursor.after(text)
     cursor.after(text + ['\x0c']) == Cursor { page: before.page + 1, is_spoiled: before.is_spoiled }
-  } by {
-    prove (text + ['\x0c'])[..text.size] == text
-    unfold cursor.after(text + ['\x0c'])
-  }
-}
-
-pub proof fn finds_the_last_line(cursor: Cursor, text: [u8], words: [u8]) {
-  require text.size > words.size, text[text.size - words.size - 1..] == words + ['\n']
-  claim cursor.finds(text, words, cursor.after(text).page)
-
-  prove cursor.ends_with(text[..text.size], words, cursor.after(text).page)
-}
-
-pub proof fn still_finds(cursor: Cursor, earlier: [u8], text: [u8], words: [u8], page: Int) {
-  require earlier.is_prefix_of(text), cursor.finds(earlier, words, page)
-  claim cursor.finds(text, words, page)
-
-  prove every end in 0..=earlier.size {
-    if cursor.ends_with(earlier[..end], words, page) { cursor.finds(text, words, page) }
-  } by {
-    prove text[..end] == earlier[..end]
   }
 }

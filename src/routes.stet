@@ -55,7 +55,6 @@ fn find_from_entry(side: Side, clue: Clue, marks: Marks, max_trials: Size) -> Ro
   exit_line = grid.line_mask(clue.exit.edge, clue.exit.line)
   walk = Walk { squares: grid.all_squares(side), exit: clue.exit, exit_line, max_trials }
   var routes = Routes {}
-  proof pencil.starts(walk.squares, marks, clue)
   walk.follow(edit routes, marks, Ray.entering(walk.squares, clue.entry), clue.bounces)
   proof lists_a_whole_beam(side, clue, marks, routes.all)
   if routes.trials > max_trials { none } else { routes }
@@ -85,7 +84,6 @@ simd fn Walk.next_bounce(self, edit routes: Routes, marks: Marks, ray: Ray, boun
   mirror = ray.first_of(marks.layout.mirrors())
   reach = if mirror is some(square) { ray.before(square) } else { ray.ahead }
   var open = reach & ~marks.settled
-  proof pencil.tries_none(beam)
   while ray.first_of(open) is some(square) {
     invariant open & ~beam.open() == 0, open & ~ray.ahead == 0, routes.trials >= old routes.trials
     invariant if are_within(@squares, old routes.all) { are_within(@squares, routes.all) }
@@ -138,7 +136,6 @@ inline fn Walk.leave(self, edit routes: Routes, marks: Marks, ray: Ray) {
   claim @has_listed(old routes, routes, beam)
 
   proof pencil.goes_straight_out(beam)
-  proof adds_a_route(@squares, routes.all, marks.with_empty(ray.ahead))
   if ray.ahead & marks.layout.mirrors() == 0 and ray.exit() == @exit {
     routes.all.push(marks.with_empty(ray.ahead))
   }

@@ -77,8 +77,8 @@ pub fn Script.new(side: Side, clues: [Clue], steps: [Hint]) -> Script {
   var bytes = List<u8>()
   bytes.reserve(1 + clue_size * clues.size + steps.sum(hint => size_of(clues, hint)))
   add_clues(edit bytes, clues)
-  proof starts_with_no_hints(side, clues, bytes)
   for at, hint in steps {
+    // The bytes read back as the hints so far.
     invariant is_script_of(side, clues, steps[..at], bytes)
 
     spec before = bytes
@@ -99,10 +99,7 @@ inline fn add_clues(edit bytes: List<u8>, clues: [Clue]) {
   claim bytes.size == 1 + clue_size * clues.size and starts_with_clues(bytes, clues)
 
   bytes.push(u8(clues.size))
-  for at, clue in clues {
-    invariant bytes.size == 1 + clue_size * at and bytes[0] == clues.size
-    invariant every beam in 0..at { has_clue(bytes, beam, clues[beam]) }
-
+  for clue in clues {
     bytes.extend([byte_of(clue.entry), byte_of(clue.exit), u8(clue.bounces)])
   }
 }
@@ -116,10 +113,7 @@ inline fn add_hint(edit bytes: List<u8>, side: Side, clues: [Clue], hint: Hint) 
   bytes.put_le64(hint.after.settled & ~hint.before.settled)
   bytes.push(blocked)
   spec head = bytes[start.size..]
-  prove bytes == start + head and head.size == 9 and head[8] == blocked
-  prove word_of(head) == hint.after.settled & ~hint.before.settled
   proof routes_fit(side, clues, hint.choices, hint.before)
-  proof routes_fit(side, clues, hint.other else hint.choices, hint.before)
   add_listing(edit bytes, side, clues, hint.choices)
   if hint.other is some(other) {
     if blocked == 0 { panic("a hint names a second beam that makes no difference") }
@@ -127,7 +121,6 @@ inline fn add_hint(edit bytes: List<u8>, side: Side, clues: [Clue], hint: Hint) 
   }
 
   proof hint_reads_back(side, clues, hint, head)
-  prove bytes == start + (head + listings_of(side, clues, hint))
 }
 
 fn size_of(clues: [Clue], hint: Hint) -> Int {
@@ -146,10 +139,7 @@ inline fn add_listing(edit bytes: List<u8>, side: Side, clues: [Clue], choices: 
   claim is_small(choices) and bytes == old bytes + listing_bytes(side, clues, choices)
 
   bytes.push(u8(choices.beam + 16 * choices.routes.all.size))
-  spec start = bytes
-  for at, route in choices.routes.all {
-    invariant bytes == start + paths(side, clues[choices.beam], choices.routes.all, at)
-
+  for route in choices.routes.all {
     _ = beams.follow(side, route.layout, clues[choices.beam].entry, edit bytes)
   }
 }

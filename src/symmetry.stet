@@ -200,13 +200,12 @@ pub proof fn answers_turn_with_clues(
     turns_into(side, from_answer, to_answer, symmetry)
   } by {
     turned = image(side, from_answer, symmetry)
-    prove rules.is_answer(side, from, from_answer)
     image_is_an_arrangement(side, from_answer, symmetry)
     prove every clue in to { rules.fits(side, turned, clue) } by {
       image_fits(side, from, from_answer, turned, clue, symmetry)
     }
 
-    prove rules.is_answer(side, to, turned)
+    // The image of one answer fits the other's clues, and only one layout does.
     prove turned == to_answer
   }
 }

@@ -163,7 +163,6 @@ fn list_with_and(edit text: Text, chosen: u8) {
 
   var left = chosen
   while left != 0 {
-    invariant adds_words(old text, text)
     invariant text.size + 5 * left.count_ones()
       <= old text.size + 5 * chosen.count_ones() + match left.count_ones() {
         0 => 1
@@ -233,7 +232,6 @@ fn what_to_write(edit text: Text, fresh: Squares, layout: Layout) {
     text.size <= old text.size + `Put / in Put \ in Dot`.size + 4 * fresh.count_ones()
   }
 
-  proof squares_are_of_three_kinds(fresh, layout)
   add_order(edit text, "Put / in", fresh & layout.rising)
   add_order(edit text, `Put \ in`, fresh & layout.falling)
   add_order(edit text, "Dot", fresh & ~layout.mirrors())

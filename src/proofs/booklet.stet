@@ -116,11 +116,6 @@ proof fn reaches_further(pieces: [Piece], piece: Piece, all: [Puzzle]) {
   claim reach(pieces + [piece], piece.part, all, piece.end)
 }
 
-proof fn covers_one_more(pieces: [Piece], more: [Piece], index: Size, all: [Puzzle]) {
-  require cover(pieces, index, all), reach(more, index, all, all.size)
-  claim cover(pieces + more, index + 1, all)
-}
-
 proof fn follows_the_last_piece(book: Booklet, number: Int) {
   require 0 < number <= book.pieces.size
 
@@ -133,10 +128,4 @@ proof fn follows_the_last_piece(book: Booklet, number: Int) {
 
   unfold cover(book.pieces, parts.size, all)
   prove piece.is_right(all)
-  unfold piece.is_right(all)
-  if number > 1 {
-    last = book.pieces[number - 2]
-    prove last.is_right(all) and piece.comes_after(last, all)
-    unfold last.is_right(all)
-  }
 }

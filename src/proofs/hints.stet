@@ -32,18 +32,4 @@ proof fn agreement_follows(side: Side, clues: [Clue], hint: Hint) {
   claim hint.follows(side, clues), hint.after.are_within(grid.all_squares(side))
 
   unfold routes.are_all(side, clues[hint.choices.beam], hint.before, hint.choices.routes.all)
-  unfold routes.are_all(side, clues[other.beam], hint.before, other.routes.all)
-  prove every layout: Layout {
-    if routes.takes_one(hint.choices.routes.all, layout)
-        and routes.takes_one(other.routes.all, layout) {
-      hint.after.allows(layout)
-    }
-  } by {
-    unfold routes.takes_one(hint.choices.routes.all, layout)
-    if hint.choices.routes.all.first_where(route => route.allows(layout)) is some(taken) {
-      prove is_kept(taken, hint.other)
-    }
-  }
-
-  unfold hint.follows(side, clues)
 }

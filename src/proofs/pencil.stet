@@ -40,16 +40,12 @@ pub spec fn is_within(squares: Squares, layout: Layout) -> Bool {
 pub proof fn arrangements_are_within(side: Side) {
   claim every layout: Layout {
     rules.is_arrangement(side, layout) == is_within(grid.all_squares(side), layout)
-  } by {
-    prove rules.is_arrangement(side, layout) == is_within(grid.all_squares(side), layout) by bits
   }
 }
 
 pub proof fn starts(squares: Squares, marks: Marks, clue: Clue) {
   require marks.are_within(squares)
   claim Partway.entering(squares, marks, clue).is_valid()
-
-  cases clue.entry.edge
 }
 
 // The beam after its next bounce, if that's on this square.
@@ -80,9 +76,6 @@ proof fn pencils_a_bounce(beam: Partway, square: Square, slant: Slant, layout: L
   bounces_by_masks(beam, square, slant)
   hits_by_masks(beam.ray, layout, square, slant)
   marked_allows(beam.squares, beam.marks, passed, here, slant, layout)
-  unfold scans.lead_to(beam.squares, layout, beam.ray, beam.bounces, beam.exit)
-  unfold beam.allows(layout)
-  unfold next.allows(layout)
 }
 
 proof fn stays_valid(beam: Partway, square: Square, slant: Slant) {
@@ -130,10 +123,6 @@ proof fn bounces_by_masks(beam: Partway, square: Square, slant: Slant) {
   claim beam.bounced(square, slant).marks == marked(beam.marks, passed, here, slant)
   claim beam.can_bounce(square, slant)
     == (has(beam.ray.ahead, square) and has_room(beam.marks, passed, here, slant))
-
-  prove beam.bounced(square, slant).marks == marked(beam.marks, passed, here, slant) by {
-    cases slant
-  }
 }
 
 proof fn hits_by_masks(ray: Ray, layout: Layout, square: Square, slant: Slant) {
@@ -141,7 +130,6 @@ proof fn hits_by_masks(ray: Ray, layout: Layout, square: Square, slant: Slant) {
     == (has(ray.ahead, square) and has_bounce(layout, ray.before(square), grid.only(square), slant))
 
   nothing_is_before_the_first(ray, layout.mirrors(), square)
-  cases slant
 }
 
 pub proof fn nothing_is_before_the_first(ray: Ray, squares: Squares, square: Square) {
@@ -194,16 +182,9 @@ proof fn can_bounce_if_open(beam: Partway, square: Square, slant: Slant) {
   claim beam.can_bounce(square, slant), beam.bounced(square, slant).is_valid()
 
   reaches(beam.ray, beam.marks.layout.mirrors(), square)
-  is_open(beam, square)
   bounces_by_masks(beam, square, slant)
   marked_is_within(beam.squares, beam.marks, beam.ray.before(square), grid.only(square), slant)
   stays_valid(beam, square, slant)
-}
-
-proof fn is_open(beam: Partway, square: Square) {
-  claim has(beam.open(), square)
-    == (has(reach(beam.ray, beam.marks.layout.mirrors()), square)
-      and grid.only(square) & beam.marks.settled == 0)
 }
 
 spec fn reach(ray: Ray, mirrors: Squares) -> Squares {
@@ -257,8 +238,6 @@ pub proof fn tries_one(beam: Partway, left: Squares, square: Square) {
   } by {
     pencils_a_bounce(beam, square, :rising, layout)
     pencils_a_bounce(beam, square, :falling, layout)
-    unfold beam.has_tried(rest, layout)
-    unfold beam.has_tried(left, layout)
   }
 }
 
@@ -298,9 +277,7 @@ pub proof fn tries_all(beam: Partway) {
       pencils_a_bounce(beam, square, slant, layout)
     }
   } else {
-    prove every layout: Layout { beam.allows(layout) == beam.has_tried(0, layout) } by {
-      passes_the_open_squares(beam, layout)
-    }
+    prove every layout: Layout { beam.allows(layout) == beam.has_tried(0, layout) }
   }
 }
 
@@ -324,9 +301,6 @@ proof fn passes_the_open_squares(beam: Partway, layout: Layout) {
       and hits(beam.ray, layout, square, beam.marks.layout.slant_at(square))
   }
 
-  unfold beam.has_tried(0, layout)
-  unfold beam.allows(layout)
-  unfold scans.lead_to(beam.squares, layout, beam.ray, beam.bounces, beam.exit)
   if beam.allows(layout) and beam.ray.first_of(layout.mirrors()) is some(square) {
     prove has(beam.open() & ~u64(0), square)
       or hits(beam.ray, beam.marks.layout, square, layout.slant_at(square)) by bits
@@ -349,8 +323,6 @@ pub proof fn goes_straight_out(beam: Partway) {
   } by {
     prove (beam.marks.allows(layout) and beam.ray.ahead & layout.mirrors() == 0)
       == (is_clear and route.allows(layout)) by bits
-    unfold beam.allows(layout)
-    unfold scans.lead_to(beam.squares, layout, beam.ray, 0, beam.exit)
   }
 }
 
@@ -375,10 +347,8 @@ pub proof fn has_one_way_out(beam: Partway, square: Square, slant: Slant) {
   claim beam.ray.first_of(exit_line | beam.marks.layout.mirrors()) == square
   claim beam.ray.heading.is_horizontal() != beam.exit.edge.is_horizontal()
 
-  unfold beam.turns_out_at(square, slant)
   exits_by(beam.squares, beam.ray, square, slant, beam.exit)
   lines_cross_once(beam.ray, beam.exit, square)
-  nothing_is_before_the_first(beam.ray, exit_line | beam.marks.layout.mirrors(), square)
 }
 
 pub proof fn exits_by(squares: Squares, ray: Ray, square: Square, slant: Slant, exit: Gate) {
@@ -398,10 +368,7 @@ proof fn lines_cross_once(ray: Ray, exit: Gate, square: Square) {
   claim ray.ahead & exit_line != 0, (ray.ahead & exit_line).trailing_zeros() == square
   claim ray.before(square) & exit_line == 0
 
-  prove has(grid.line_mask(ray.heading, ray.line), square)
-  prove grid.line_mask(ray.heading, ray.line) & exit_line == grid.only(square) by bits
   prove ray.ahead & exit_line == grid.only(square)
-  prove grid.only(square).trailing_zeros() == square by bits
 }
 
 // The beam after the one bounce that sends it straight to its exit, if there is one.
@@ -432,7 +399,6 @@ pub proof fn takes_the_last_bounce(beam: Partway) {
   }
 
   if beam.last_bounce() is some((square, slant)) {
-    unfold beam.turns_out_at(square, slant)
     stays_valid(beam, square, slant)
     has_one_way_out(beam, square, slant)
   }
@@ -442,13 +408,10 @@ proof fn turns_out(beam: Partway, layout: Layout) {
   require beam.is_valid(), beam.bounces == 1, beam.allows(layout)
   claim beam.last_bounce() is some((square, slant)) and hits(beam.ray, layout, square, slant)
 
-  unfold beam.allows(layout)
-  unfold scans.lead_to(beam.squares, layout, beam.ray, 1, beam.exit)
   if beam.ray.first_of(layout.mirrors()) is some(square) {
     slant = layout.slant_at(square)
     pencils_a_bounce(beam, square, slant, layout)
     unfold scans.lead_to(beam.squares, layout, beam.bounced(square, slant).ray, 0, beam.exit)
-    unfold beam.turns_out_at(square, slant)
     has_one_way_out(beam, square, slant)
   }
 }

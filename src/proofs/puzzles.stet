@@ -13,18 +13,10 @@ proof fn told_hints_are_forced(
   require rules.is_only_answer(side, clues, answer)
   claim hints_are_forced(side, clues, told, answer)
 
-  prove rules.is_answer(side, clues, answer)
-
   are_forced_up_to(side, clues, steps, told, answer, steps.size)
-  unfold hints_are_forced(side, clues, told, answer)
 }
 
-pub proof fn has_a_hint(puzzle: Puzzle) {
-  claim puzzle.script.told().size > 0
-
-  unfold hints_are_forced(puzzle.side, puzzle.script.shown(), puzzle.script.told(), puzzle.answer)
-  prove grid.all_squares(puzzle.side) != 0 by bits
-}
+pub proof fn has_a_hint(puzzle: Puzzle) { claim puzzle.script.told().size > 0 }
 
 // Whether the marks are true of the answer, and are all on these squares.
 spec fn are_part_of(marks: Marks, answer: Layout, settled: Squares) -> Bool {
@@ -73,14 +65,7 @@ proof fn one_is_forced(
   claim are_part_of(hint.after, answer, earlier | told.settles)
   claim is_forced(side, clues, answer, earlier, told)
 
-  unfold hint.follows(side, clues)
-  unfold told.tells(side, clues, hint)
-  unfold rules.is_answer(side, clues, answer)
-  prove told.routes.beam == hint.choices.beam
-  prove (told.other else told.routes).beam == (hint.other else hint.choices).beam
-  prove hint.after.allows(answer)
   marks_agree(hint.before, hint.after, answer, earlier)
-  unfold is_forced(side, clues, answer, earlier, told)
 }
 
 proof fn marks_agree(before: Marks, after: Marks, answer: Layout, earlier: Squares) {

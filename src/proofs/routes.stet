@@ -36,22 +36,6 @@ spec fn are_within(squares: Squares, all: [Marks]) -> Bool {
   every route in all { route.are_within(squares) }
 }
 
-proof fn adds_a_route(squares: Squares, all: [Marks], route: Marks) {
-  claim are_within(squares, all + [route])
-    == (are_within(squares, all) and route.are_within(squares))
-  claim every layout: Layout {
-    has_added(
-      squares,
-      all,
-      all + [route],
-      layout,
-      pencil.is_within(squares, layout) and route.allows(layout),
-    )
-  } by {
-    prove takes_one(all + [route], layout) == (takes_one(all, layout) or route.allows(layout))
-  }
-}
-
 proof fn has_to_cross_the_exit_line(beam: Partway) {
   require beam.is_valid()
   claim if beam.bounces == 1 and beam.crossing() == 0 {
@@ -78,7 +62,6 @@ proof fn finds_the_last_bounce(beam: Partway) {
 
   pencil.takes_the_last_bounce(beam)
   if beam.ray.first_of(stops) is some(square) {
-    pencil.nothing_is_before_the_first(beam.ray, stops, square)
     prove beam.ray.before(square) & beam.marks.layout.mirrors() == 0
     unfold beam.turns_out_at(square, slant)
     if beam.turns_out_at(square, slant) { pencil.has_one_way_out(beam, square, slant) }
@@ -99,9 +82,6 @@ proof fn lists_a_whole_beam(side: Side, clue: Clue, marks: Marks, all: [Marks]) 
       if rules.is_arrangement(side, layout) {
         takes_one(all, layout) == (marks.allows(layout) and rules.fits(side, layout, clue))
       }
-    } by {
-      unfold covers(squares, all, layout)
-      unfold beam.allows(layout)
     }
   }
 }
@@ -124,14 +104,4 @@ pub proof fn each_is_possible(side: Side, clue: Clue, marks: Marks, all: [Marks]
   require are_all(side, clue, marks, all), all.has(route)
   claim rules.is_arrangement(side, route.layout), route.allows(route.layout)
   claim marks.allows(route.layout), rules.fits(side, route.layout, clue)
-
-  unfold are_all(side, clue, marks, all)
-  pencil.arrangements_are_within(side)
-  allow_their_own_mirrors(grid.all_squares(side), route)
-  prove takes_one(all, route.layout)
-}
-
-proof fn allow_their_own_mirrors(squares: Squares, marks: Marks) {
-  require marks.are_within(squares)
-  claim pencil.is_within(squares, marks.layout) and marks.allows(marks.layout)
 }

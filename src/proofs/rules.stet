@@ -29,12 +29,9 @@ proof fn runs_back(
 
   next = spot.next()
   if next.is_inside(side) {
-    prove next.reversed().next().square() == next.square()
     if mirror_at(layout, next.square()) is some(slant) {
-      prove next.turned(slant).reversed().next().turned(slant) == spot.reversed()
       runs_back(side, layout, next.turned(slant), done + 1, entry, left - 1, exit)
     } else {
-      prove next.reversed().next() == spot.reversed()
       runs_back(side, layout, next, done, entry, left, exit)
     }
   }

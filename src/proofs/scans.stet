@@ -31,7 +31,6 @@ proof fn match_from(side: Side, layout: Layout, ray: Ray, spot: Spot, bounces: I
   claim leaves(side, layout, spot, bounces, exit)
     == lead_to(grid.all_squares(side), layout, ray, bounces, exit)
 
-  unfold lead_to(grid.all_squares(side), layout, ray, bounces, exit)
   finds_next_bounce(side, layout, ray, spot)
   if bounces > 0 and ray.first_of(layout.mirrors()) is some(square) {
     onward = ray.bounced(grid.all_squares(side), square, layout.slant_at(square))
@@ -76,8 +75,6 @@ pub proof fn enters(side: Side, gate: Gate) {
     :west => onward_from(side, gate.line, 0, :east)
     :east => onward_from(side, gate.line, side - 1, :west)
   } by bits
-
-  cases gate.edge
 }
 
 // The mask of a ray has one square more than the mask from the next square on.
@@ -97,8 +94,6 @@ proof fn sight_shrinks(side: Side, row: Line, column: Line, heading: Direction) 
     :east if column + 1 < side => onward_from(side, row, column + 1, heading)
     else => 0
   } by bits
-
-  cases heading
 }
 
 proof fn bounces_on(side: Side, ray: Ray, square: Square, slant: Slant) {
@@ -108,7 +103,6 @@ proof fn bounces_on(side: Side, ray: Ray, square: Square, slant: Slant) {
   claim is_ray_of(side, onward, spot_at(square, onward.heading))
 
   sight_shrinks(side, square / 8, square % 8, onward.heading)
-  cases onward.heading
 }
 
 proof fn scans_nearest_first(ray: Ray, square: Square, rest: Squares, mirrors: Squares) {

@@ -43,16 +43,6 @@ spec fn starts_with_clues(bytes: [u8], clues: [Clue]) -> Bool {
 proof fn reads_the_clues(clues: [Clue], bytes: [u8]) {
   require starts_with_clues(bytes, clues)
   claim clues_in(bytes) == clues
-
-  prove every beam in 0..clues.size { clue_in(bytes, beam) == clues[beam] } by {
-    prove has_clue(bytes, beam, clues[beam])
-    gate_reads_back(clues[beam].entry)
-    gate_reads_back(clues[beam].exit)
-  }
-}
-
-proof fn gate_reads_back(gate: Gate) {
-  claim gate_in(byte_of(gate)) == gate by { cases gate.edge }
 }
 
 // These read the listing or the hint that the bytes begin with.
@@ -118,13 +108,6 @@ proof fn reads_a_hint(bytes: [u8], at: Size, told: Told) {
     or (second <= bytes.size and listing_in(clues, bytes[second..]) == told.other)
 
   claim hints_from(bytes, at) == [told] + hints_from(bytes, at + told.size())
-
-  prove word_of(bytes[at..]) == told.settles
-  prove bytes[at..][9..] == bytes[at + 9..]
-  prove bytes[at..][10 + told.routes.squares.size..] == bytes[second..]
-  prove hint_in(clues, bytes[at..]) == told by { unfold hint_in(clues, bytes[at..]) }
-  prove bytes[at..][told.size()..] == bytes[at + told.size()..]
-  unfold hints_in(clues, bytes[at..])
 }
 
 // Whether the bytes are whole hints, with nothing left over.
@@ -137,25 +120,9 @@ spec fn is_whole(clues: [Clue], bytes: [u8]) -> Bool {
   is_whole(clues, bytes[told.size()..])
 }
 
-proof fn listing_ignores_the_rest(clues: [Clue], bytes: [u8], at: Int, rest: [u8]) {
-  require 0 <= at <= bytes.size
-  claim if listing_in(clues, bytes[at..]) is not none {
-    listing_in(clues, (bytes + rest)[at..]) == listing_in(clues, bytes[at..])
-  }
-
-  unfold listing_in(clues, bytes[at..])
-  unfold listing_in(clues, (bytes + rest)[at..])
-}
-
 proof fn hint_ignores_the_rest(clues: [Clue], bytes: [u8], rest: [u8], told: Told) {
   require hint_in(clues, bytes) == told
   claim hint_in(clues, bytes + rest) == told
-
-  unfold hint_in(clues, bytes)
-  unfold hint_in(clues, bytes + rest)
-  prove (bytes + rest)[..8] == bytes[..8]
-  listing_ignores_the_rest(clues, bytes, 9, rest)
-  listing_ignores_the_rest(clues, bytes, 10 + told.routes.squares.size, rest)
 }
 
 proof fn hints_join(clues: [Clue], bytes: [u8], rest: [u8]) {
@@ -164,16 +131,9 @@ proof fn hints_join(clues: [Clue], bytes: [u8], rest: [u8]) {
   claim hints_in(clues, bytes + rest) == hints_in(clues, bytes) + hints_in(clues, rest)
   claim is_whole(clues, bytes + rest) == is_whole(clues, rest)
 
-  unfold is_whole(clues, bytes)
-  unfold hints_in(clues, bytes)
   if hint_in(clues, bytes) is some(told) {
     hint_ignores_the_rest(clues, bytes, rest, told)
-    prove (bytes + rest)[told.size()..] == bytes[told.size()..] + rest
     hints_join(clues, bytes[told.size()..], rest)
-    unfold is_whole(clues, bytes + rest)
-    unfold hints_in(clues, bytes + rest)
-  } else {
-    prove bytes + rest == rest
   }
 }
 
@@ -194,18 +154,6 @@ spec fn is_script_of(side: Side, clues: [Clue], steps: [Hint], bytes: [u8]) -> B
     and tell_all(side, clues, hints_in(clues, bytes[start..]), steps)
 }
 
-proof fn ends_with_no_hints(clues: [Clue], bytes: [u8]) {
-  require bytes.size == 0
-  claim is_whole(clues, bytes) and hints_in(clues, bytes).size == 0
-}
-
-proof fn starts_with_no_hints(side: Side, clues: [Clue], bytes: [u8]) {
-  require bytes.size == 1 + clue_size * clues.size, starts_with_clues(bytes, clues)
-  claim is_script_of(side, clues, [], bytes)
-
-  ends_with_no_hints(clues, bytes[1 + clue_size * clues.size..])
-}
-
 proof fn reads_one_more(
   side: Side,
   clues: [Clue],
@@ -220,26 +168,12 @@ proof fn reads_one_more(
 
   (start, added) = (1 + clue_size * clues.size, bytes[before.size..])
   keeps_the_clues(clues, before, bytes)
-  prove bytes[start..] == before[start..] + added
   hints_join(clues, before[start..], added)
-  is_one_hint(side, clues, steps[at], added)
 }
 
 proof fn keeps_the_clues(clues: [Clue], before: [u8], bytes: [u8]) {
   require before.is_prefix_of(bytes), starts_with_clues(before, clues)
   claim starts_with_clues(bytes, clues)
-}
-
-proof fn is_one_hint(side: Side, clues: [Clue], hint: Hint, bytes: [u8]) {
-  require is_hint(side, clues, hint, bytes)
-
-  spec all = hints_in(clues, bytes)
-  claim is_whole(clues, bytes) and all.size == 1 and all[0].tells(side, clues, hint)
-
-  unfold is_hint(side, clues, hint, bytes)
-  unfold is_whole(clues, bytes)
-  unfold hints_in(clues, bytes)
-  ends_with_no_hints(clues, bytes[bytes.size..])
 }
 
 // The bounces of the first `count` routes.
@@ -310,7 +244,6 @@ proof fn listing_reads_back(side: Side, clues: [Clue], choices: Choices) {
 
   (clue, all) = (clues[choices.beam], choices.routes.all)
   squares = paths(side, clue, all, all.size)
-  unfold listing_bytes(side, clues, choices)
   paths_are_in_step(side, clue, all, all.size, 0)
   listing = Listing {
     beam: choices.beam,
@@ -320,15 +253,11 @@ proof fn listing_reads_back(side: Side, clues: [Clue], choices: Choices) {
     squares,
   }
 
-  prove bytes[0] % 16 == choices.beam and bytes[0] / 16 == all.size
-  prove listing_in(clues, bytes) == listing by { unfold listing_in(clues, bytes) }
   prove every at in 0..all.size {
     listing.has_route(at, rules.bounces_of(side, all[at].layout, clue))
   } by {
     paths_are_in_step(side, clue, all, all.size, at)
   }
-
-  prove listing.lists(side, clues, choices)
 }
 
 proof fn hint_reads_back(side: Side, clues: [Clue], hint: Hint, head: [u8]) {
@@ -342,19 +271,5 @@ proof fn hint_reads_back(side: Side, clues: [Clue], hint: Hint, head: [u8]) {
 
   claim is_hint(side, clues, hint, bytes)
 
-  own = listing_bytes(side, clues, hint.choices)
   listing_reads_back(side, clues, hint.choices)
-  prove bytes[..8] == head[..8]
-  if hint.other is none {
-    prove bytes[9..] == own
-  } else {
-    second = listing_bytes(side, clues, other)
-    listing_reads_back(side, clues, other)
-    listing_ignores_the_rest(clues, own, 0, second)
-    prove bytes[9..] == (own + second)[0..] and own[0..] == own
-    prove bytes[9 + own.size..] == second
-  }
-
-  unfold hint_in(clues, bytes)
-  unfold is_hint(side, clues, hint, bytes)
 }

@@ -67,10 +67,6 @@ proof fn starts_with_every_answer(side: Side, clues: [Clue], order: [Clue]) {
     } by {
       scans.match_the_rules(side, clue)
     }
-
-    prove fits_all(squares, order, layout) == fits_all(squares, clues, layout)
-    unfold rules.is_answer(side, clues, layout)
-    unfold fits_all(squares, clues, layout)
   }
 }
 
@@ -82,10 +78,6 @@ proof fn takes_a_clue(squares: Squares, clues: [Clue], marks: Marks) {
   claim every layout: Layout {
     completes(squares, clues, marks, layout)
       == (beam.allows(layout) and fits_all(squares, clues[1..], layout))
-  } by {
-    unfold beam.allows(layout)
-    unfold fits_all(squares, clues, layout)
-    unfold fits_all(squares, clues[1..], layout)
   }
 }
 
@@ -155,9 +147,7 @@ proof fn guesses_two_steps(beam: Partway) {
     is_on_both(beam.ray.ahead, grid.line_mask(beam.exit.edge, beam.exit.line))
     pencil.exits_by(beam.squares, beam.ray, square, slant, beam.exit)
     ahead = beam.ray.bounced(beam.squares, square, slant).ahead
-    prove ahead & grid.only(square) == 0
     marks_in_any_order(beam.marks, beam.ray.before(square), ahead, square, slant)
-    unfold beam.turns_out_at(square, slant)
   }
 }
 
@@ -183,6 +173,4 @@ proof fn marks_in_any_order(
   claim ((passed | ahead) & marks.layout.mirrors() == 0)
     == (passed & marks.layout.mirrors() == 0 and ahead & first.layout.mirrors() == 0)
   claim both.clashes_with(marks) == first.clashes_with(marks)
-
-  cases slant
 }

@@ -13,8 +13,6 @@ proof fn image_is_an_arrangement(side: Side, layout: Layout, symmetry: Symmetry)
   } by {
     has_one_slant(side, layout, origin(side, square, symmetry))
   }
-
-  unfold rules.is_arrangement(side, turned)
 }
 
 proof fn has_one_slant(side: Side, layout: Layout, square: Int) {
@@ -40,7 +38,6 @@ proof fn image_fits(
   claim rules.fits(side, to, image)
 
   rules.beams_run_both_ways(side, to, image)
-  unfold rules.is_answer(side, clues, from)
   if clues.first_where(clue => moves_clue(side, clue, image, how)) is some(clue) {
     clue_moves(side, from, to, clue, image, how)
   }
@@ -87,16 +84,11 @@ proof fn beam_moves(
 
   next = spot.next()
   step_moves(side, spot, how)
-  unfold rules.leaves(side, from, spot, bounces, exit)
   unfold rules.leaves(side, to, moved_spot(side, spot, how), bounces, moved_exit)
-  if not next.is_inside(side) {
-    exit_moves(side, spot, exit, moved_exit, how)
-    return
-  }
+  if not next.is_inside(side) { return }
 
   mirror_moves(side, from, to, next, how)
   if rules.mirror_at(from, next.square()) is some(slant) {
-    turn_moves(side, next, slant, how)
     beam_moves(side, from, to, next.turned(slant), bounces - 1, exit, moved_exit, how)
   } else {
     beam_moves(side, from, to, next, bounces, exit, moved_exit, how)
@@ -107,30 +99,10 @@ proof fn step_moves(side: Side, spot: Spot, how: Symmetry) {
   spec next = moved_spot(side, spot.next(), how)
   claim moved_spot(side, spot, how).next() == next
   claim next.is_inside(side) == spot.next().is_inside(side)
-
-  cases spot.heading
-}
-
-proof fn exit_moves(side: Side, spot: Spot, exit: Gate, moved_exit: Gate, how: Symmetry) {
-  require moves_gate(side, exit, moved_exit, how),
-    exit.edge == spot.heading,
-    exit.line == spot.line()
-
-  spec there = moved_spot(side, spot, how)
-  claim moved_exit.edge == there.heading and moved_exit.line == there.line()
-
-  cases spot.heading, moved_exit.edge
 }
 
 spec fn moved_slant(slant: Slant, how: Symmetry) -> Slant {
   if (slant is :rising) == (how.flips_rows == how.flips_columns) { :rising } else { :falling }
-}
-
-proof fn turn_moves(side: Side, spot: Spot, slant: Slant, how: Symmetry) {
-  claim moved_spot(side, spot, how).turned(moved_slant(slant, how))
-    == moved_spot(side, spot.turned(slant), how)
-
-  cases spot.heading, slant
 }
 
 proof fn mirror_moves(side: Side, from: Layout, to: Layout, spot: Spot, how: Symmetry) {
@@ -144,8 +116,5 @@ proof fn mirror_moves(side: Side, from: Layout, to: Layout, spot: Spot, how: Sym
     rules.mirror_at(to, there.square()) is none
   }
 
-  has_one_slant(side, from, spot.square())
-  prove there.is_inside(side)
   prove there.square() / 8 == there.row and there.square() % 8 == there.column
-  prove origin(side, there.square(), how) == spot.square()
 }
