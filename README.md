@@ -50,29 +50,56 @@ millions of partial layouts, to see which mirrors and beams leave a puzzle solva
 booklet is written as it's made, once all of the puzzles have been found.
 
 ## What's proved
-- Among the puzzles that are gathered for a booklet, no answer is a rotation or a reflection of
-  another, and the difficulty number never falls. There are as many as were asked for, unless the
-  command gives up.
-- After a bounce, a beam's mask has just the squares that are straight ahead of it, and a bit scan
-  finds the first mirror among them. The exhaustive search and the hints use those scans. Which way
-  a mirror turns a beam, a beam's whole path, and the faster scans that choose layouts and give them
-  their clues, are only tested.
-- The two comparisons that hints are built on are safe: what two routes are said to agree on holds
-  whichever is right, and two routes that are said to clash can't both be right.
+The claims are stated in two short models, which share no functions with the program: src/rules.stet
+follows a beam a square at a time, and src/paper.stet prints text a byte at a time. They cover the
+calls that return. That the command finishes, and doesn't panic, is only tested.
+
+- **One answer.** A puzzle's answer fits its clues, and no other arrangement of mirrors does. That
+  includes how a mirror turns a beam, the scans along its whole path, and that it runs the same
+  from either end (`Puzzle` in src/puzzles.stet).
+- **Every hint follows.** What a hint settles is so in every arrangement that has the earlier hints'
+  marks and fits the one or two beams that it names. Together, the hints settle every square. A
+  hint's list of routes misses none and has none that's impossible, and a route is only crossed out
+  if it would leave the other beam none (`Puzzle`, and `work_out` in src/hints.stet).
+- **Hints keep to their level.** None has a harder method, more routes or a higher count of trials
+  than src/levels.stet allows (`try_to_set` in src/puzzles.stet).
+- **No rotations or reflections.** Among the puzzles that are gathered for a booklet, neither the
+  clues nor the answer of one are a rotation or a reflection of another's. The difficulty number
+  never falls, and there are as many as were asked for, unless the command gives up
+  (src/collection.stet).
+- **Nothing changes in storage.** Clues and hints are read from a puzzle's script as they went in,
+  and each route as the squares where its beam bounces (`Script.new` in src/scripts.stet).
+- **Pages are printed as they were measured.** Taken in order, a booklet's pieces are plain ASCII,
+  and nothing runs off a page of 72 columns and 60 lines. The puzzles, each stage of hints and the
+  answers each begin a new page, and have an entry for every puzzle. The page number that's worked
+  out for a reference is that of a page with the entry's heading (`Booklet` in src/booklet.stet).
+
+The proofs stop at the words and drawings. They say where each line lands, but apart from the
+entries' headings, not what it says.
 
 ## What's checked on every run
-No puzzle is printed until an exhaustive search, which doesn't use the hints, has found exactly one
-answer, and the hints have reached that same answer. The answer helps to choose which beam each hint
-names, but what the hint says is worked out from the clues alone.
+The code that chooses layouts, gives them their clues and plans their hints isn't proved. It only
+proposes, and the proved code decides. So the command panics, before it prints anything, unless the
+exhaustive search finds exactly one answer, and the planned hints reach it within their limits. The
+answer helps to choose which beam each hint names, but what the hint says is worked out from the
+clues alone.
+
+It also panics in place of printing a line that's too wide and can't be wrapped, or a paragraph
+that's taller than a page.
 
 ## What's only tested
-- That the search is right. It's compared with trying all 19,683 layouts of a 3 by 3 grid, and with
-  a plain search on puzzles of every level.
-- That each hint follows from the clues and the hints before it, and takes no more work than its
-  level allows.
-- That the fast ways of counting routes, judging layouts, choosing hints and making pages give what
-  the plain ones do. Those are kept in src/plain_*.tests, and test/run.sh pins some whole booklets.
-- The printing. Tests read whole booklets as a solver would: they follow the page references, redo
-  each hint with plain square-by-square rules, and compare the result with the printed answer.
+- The words and drawings: the labels round a grid, the sentences of a hint, the answer's picture and
+  the page numbers as they're written. Tests read whole booklets as a solver would. They follow the
+  page references, redo each hint with plain square-by-square rules, check each route that's listed
+  or crossed out, and compare the result with the printed answer.
+- That the pieces, which are made on several cores, are written out once each and in order.
+- That a hint lists no route twice, and that its trials, and so the difficulty number, are counted
+  rightly.
+- That good puzzles aren't refused: the search says "several answers" only when there are, and the
+  lister gives up only when it's over its limit. The search is compared with trying all 19,683
+  layouts of a 3 by 3 grid.
+- That the fast ways of tracing a layout's beams, counting routes, judging layouts and choosing
+  hints give what the plain ones do, and that lines and pages break at the same places. The plain
+  ways are kept in src/plain_*.tests, and test/run.sh pins some whole booklets.
 
 The difficulty number counts pencil work, and hasn't been tried on real solvers.
