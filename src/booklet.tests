@@ -7,7 +7,8 @@ import ./plain
 // A layout, and the squares of it that are known.
 type Case = (Layout, u64)
 
-type Printed { side: Side, clues: Map<Text, Clue> }
+// `crossed_out` has the routes that hints have ruled out so far, by their beams and bounces.
+type Printed { side: Side, clues: Map<Text, Clue>, crossed_out: List<(Clue, List<u8>)> = [] }
 
 fn first_word(page: [Text]) -> Text { "{page[0].cut(' ').0}" }
 
@@ -90,9 +91,14 @@ fn write_in(edit pencilled: Case, step: Str) {
   }
 }
 
+fn Printed.route_in(self, case: Case, clue: Clue) -> (Clue, List<u8>) {
+  (clue, plain.bounce_squares(@side, case.0, clue.entry))
+}
+
 fn Printed.cases(self, beam: Str, before: Case) -> List<Case> {
   clue = @clues.get(beam) else panic("a hint names a beam that isn't shown")
-  plain.completions(@side, clue, before.0, before.1)
+  all = plain.completions(@side, clue, before.0, before.1)
+  all.filter(case => not @crossed_out.has(@route_in(case, clue)))
 }
 
 // Reads words such as "the top of column c".
@@ -132,7 +138,7 @@ fn Printed.listed(self, beam: Str, before: Case, listing: Str) -> List<Case> {
 }
 
 // Checks one step, given its three hints, and pencils it in.
-fn Printed.take_step(self, edit pencilled: Case, first: Str, second: Str, third: Str) {
+fn Printed.take_step(edit self, edit pencilled: Case, first: Str, second: Str, third: Str) {
   words = first.words().list()
   (lists, crossing_out) = second.cut_text("Cross out ")
   listings = lists.split_text("Beam ").list()
@@ -147,7 +153,11 @@ fn Printed.take_step(self, edit pencilled: Case, first: Str, second: Str, third:
     expect sentence.starts_with("{words[1]}'s (") and sentence.contains(" leave {other} no route.")
     open = cases.filter(case => not @cases(other, case).is_empty())
     expect sentence.count("(") == cases.size - open.size
-    for place, case in cases { expect sentence.contains("({place + 1})") != open.has(case) }
+    for place, case in cases {
+      expect sentence.contains("({place + 1})") != open.has(case)
+      if not open.has(case) { @crossed_out.push(@route_in(case, @clues[words[1]])) }
+    }
+
     cases = open
   }
 
@@ -171,7 +181,7 @@ fn check_puzzle(all_pages: [List<Text>], number: Int) -> (Side, Layout, Int) {
     == ["FIRST", "SECOND", "THIRD", "ANSWERS"]
 
   // Nothing is given away beside the puzzle, or by a first hint.
-  puzzle = read_grid(lines[2..])
+  var puzzle = read_grid(lines[2..])
   expect lines.size <= 2 * puzzle.side + 6
   expect not lines.any(line => line.contains("/") or line.contains(`\`))
   stages = references[..3].map(n => read_steps(entry_on(all_pages, n, number)))
@@ -238,4 +248,11 @@ test "so does one whose sections are printed in several pieces" {
   set_time_limit(120s)
   expect Booklet(collection.gather(67, [:easy, :medium], 6), "").piece_count() > 6
   check_booklet(each(32, 33, 67), [:easy, :medium], 6)
+}
+
+// The best hints for the first expert puzzle of each seed cross out a route, and settle no square
+// that's in its way.
+test "a route that's been crossed out isn't offered again" {
+  set_time_limit(120s)
+  check_booklet(1, [:expert], u64(each(304, 413)))
 }
