@@ -121,6 +121,27 @@ pub spec fn all_follow(side: Side, clues: [Clue], hints: [Hint]) -> Bool {
   }
 }
 
+// Whether no hint lists a route that an earlier one has crossed out.
+pub spec fn stay_crossed_out(hints: [Hint]) -> Bool {
+  opaque
+
+  every at in 0..hints.size, later in at + 1..hints.size {
+    hints[later].choices.leave_out(hints[at])
+      and (hints[later].other else hints[later].choices).leave_out(hints[at])
+  }
+}
+
+// Whether no layout takes both one of these routes, and one that the hint crossed out for the beam.
+spec fn Choices.leave_out(self, hint: Hint) -> Bool {
+  opaque
+
+  @beam != hint.choices.beam or every at, route in hint.choices.routes.all {
+    every layout: Layout {
+      if hint.is_blocked(at) and route.allows(layout) { not routes.takes_one(@routes.all, layout) }
+    }
+  }
+}
+
 pub spec fn Hint.is_within(self, limits: Limits) -> Bool {
   opaque
 

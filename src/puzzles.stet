@@ -21,7 +21,7 @@ pub type Puzzle {
 }
   // The answer fits the clues, and no other arrangement of mirrors does.
   claim rules.is_only_answer(@side, @script.shown(), @answer)
-  // The script tells hints that list the right routes, and cross out the right ones.
+  // The script tells hints that list the right routes, and cross out the right ones for good.
   claim any steps: List<Hint> { is_told_from(@side, @script, steps) }
   // Each hint that's read from the script is forced, and together they settle every square.
   claim hints_are_forced(@side, @script.shown(), @script.told(), @answer)
@@ -30,6 +30,7 @@ spec fn is_told_from(side: Side, script: Script, steps: [Hint]) -> Bool {
   opaque
 
   hints.all_follow(side, script.shown(), steps)
+    and hints.stay_crossed_out(steps)
     and scripts.tell_all(side, script.shown(), script.told(), steps)
 }
 
