@@ -11,7 +11,8 @@
 1. Each puzzle has exactly one arrangement of mirrors that fits its clues, and that's the answer
    that's printed.
 2. Every hint follows from the clues that it names and the hints before it, by work that a person
-   can do with a pencil. Taken in order, a puzzle's hints settle every square.
+   can do with a pencil. Taken in order, a puzzle's hints settle every square, and none lists a
+   route that an earlier one crossed out.
 3. No booklet has two puzzles that are rotations or reflections of each other.
 4. No puzzle is graded easier than one before it.
 5. Nobody sees a hint or an answer by accident: the puzzles, each stage of hints and the answers

@@ -84,8 +84,11 @@ exhaustive search finds exactly one answer, and the planned hints reach it withi
 answer helps to choose which beam each hint names, but what the hint says is worked out from the
 clues alone.
 
-It also panics in place of printing a line that's too wide and can't be wrapped, or a paragraph
-that's taller than a page.
+No hint lists a route that an earlier one crossed out. A layout whose hints would is passed over, as
+about one expert layout in a hundred is, and that check is proved to miss none.
+
+The command also panics in place of printing a line that's too wide and can't be wrapped, or a
+paragraph that's taller than a page.
 
 ## What's only tested
 - The words and drawings: the labels round a grid, the sentences of a hint, the answer's picture and

@@ -250,8 +250,8 @@ test "so does one whose sections are printed in several pieces" {
   check_booklet(each(32, 33, 67), [:easy, :medium], 6)
 }
 
-// The best hints for the first expert puzzle of each seed cross out a route, and settle no square
-// that's in its way.
+// The first expert layout that each seed could use has a hint that crosses out a route, and settles
+// no square that's in its way.
 test "a route that's been crossed out isn't offered again" {
   set_time_limit(120s)
   check_booklet(1, [:expert], u64(each(304, 413)))

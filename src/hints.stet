@@ -218,3 +218,29 @@ inline fn agreed(choices: Choices, other: Choices?) -> Marks? {
 
   shared
 }
+
+// Only mirrors and dots carry over from one hint to the next. So a route that's been crossed out
+// comes back, if its beam is listed again before any mark is in its way.
+pub fn bring_back_a_route(hints: [Hint]) -> Bool {
+  claim result or stay_crossed_out(hints)
+
+  for at, hint in hints {
+    for later in hints[at + 1..] {
+      if later.choices.undo(hint) or (later.other?.undo(hint) else false) { return true }
+    }
+  }
+
+  false
+}
+
+// Whether one of these is a route that the hint crossed out. A beam's other routes all clash with
+// that one, on the square where they part from it.
+fn Choices.undo(self, hint: Hint) -> Bool {
+  claim result or @leave_out(hint)
+
+  other = hint.other else return false
+  @beam == hint.choices.beam
+    and hint.choices.routes.all.any(
+      route => @has_room_beside(route) and not other.has_room_beside(route)
+    )
+}

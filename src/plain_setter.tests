@@ -6,6 +6,7 @@ import ./grid { Layout, Side, Slant }
 import ./hints { Choices, Hint, Limits, Method }
 import ./levels { Level }
 import ./marks { Marks }
+import ./plain
 import ./plain_routes
 import ./plain_beams
 
@@ -20,7 +21,25 @@ pub fn try_to_set(level: Level, edit rng: Rng) -> Setting? {
   score = steps.sum(hint => hint.effort())
   uses_hardest = steps.any(hint => hint.method() == level.limits().hardest)
   if not uses_hardest or Level.of_score(score) != level { return none }
+  if offers_a_crossed_out_route(level.side, clues, steps) { return none }
   Setting { clues, answer, hints: steps, score }
+}
+
+// A route is known here as it is on paper, by its beam and the squares where it bounces.
+fn offers_a_crossed_out_route(side: Side, clues: [Clue], steps: [Hint]) -> Bool {
+  var crossed_out = Set<(Size, List<u8>)>()
+  for hint in steps {
+    other = hint.other else hint.choices
+    for choices in [hint.choices, other] {
+      for route in choices.routes.all {
+        name = (choices.beam, plain.bounce_squares(side, route.layout, clues[choices.beam].entry))
+        if crossed_out.has(name) { return true }
+        if not other.has_room_beside(route) { crossed_out.add(name) }
+      }
+    }
+  }
+
+  false
 }
 
 fn grow_layout(level: Level, edit rng: Rng) -> Layout? {

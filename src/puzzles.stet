@@ -73,18 +73,24 @@ spec fn settled_by(told: [Told], count: Int) -> Squares {
   if 0 < count <= told.size { settled_by(told, count - 1) | told[count - 1].settles } else { 0 }
 }
 
-// Makes the puzzle that shows these beams, or returns none if it can't be solved within the limits.
+// Makes the puzzle that shows these beams, or returns none if it gets no good hints within the
+// limits.
 pub fn Puzzle.of(board: Board, shown: Beams, limits: Limits) -> Puzzle? {
   var solver = Solver.new()
   Puzzle.from_plan(board.side, board.clues_of(shown), try solver.plan(board, shown, limits), limits)
 }
 
-// The answer comes from the clues alone, and by two methods that have to agree.
-fn Puzzle.from_plan(side: Side, clues: [Clue], plan: Plan, limits: Limits) -> Puzzle {
-  claim result.is_within(limits) and result.side == side and result.score == plan.score
+// The answer comes from the clues alone, and by two methods that have to agree. Returns none if a
+// hint would go back on an earlier one.
+fn Puzzle.from_plan(side: Side, clues: [Clue], plan: Plan, limits: Limits) -> Puzzle? {
+  claim if result is some(puzzle) {
+    puzzle.is_within(limits) and puzzle.side == side and puzzle.score == plan.score
+  }
 
   steps =
     hints.work_out(side, clues, plan.steps, limits) else panic("the plan doesn't solve the clues")
+  if hints.bring_back_a_route(steps) { return none }
+
   script = Script.new(side, clues, steps)
   :one(answer) = search.find_answers(side, script.clues())
     else panic("the hints solved clues that don't have exactly one answer")

@@ -66,3 +66,8 @@ test "so do twenty tries at each level" {
   set_time_limit(120s)
   compare_try(each(Level.all), u64(each(0..20)))
 }
+
+// It would be a route of a later hint's first beam for one seed, and of its second for the other.
+test "so do tries whose hints would bring back a route that's been crossed out" {
+  compare_try(:expert, u64(each(194, 220)))
+}
