@@ -120,7 +120,8 @@ pub fn try_to_set(level: Level, edit rng: Rng) -> Puzzle? {
     board.all_beams()
   }
 
-  plan = try solver.plan(board, shown, level.limits())
+  plan = solver.plan(board, shown, level.limits())
+    else panic("a board that was judged solvable has no plan")
   if plan.hardest != level.limits().hardest or Level.of_score(plan.score) != level { return none }
   Puzzle.from_plan(level.side, board.clues_of(shown), plan, level.limits())
 }

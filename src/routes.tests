@@ -1,3 +1,4 @@
+import random
 import ./plain
 import ./plain_routes
 import ./plain_beams
@@ -64,5 +65,30 @@ test "the routes, their order and the trials are the plain version's, even for a
   for right in plain_beams.all_clues(side, answer) {
     clue = Clue { ..right, bounces: right.bounces + Int(extra_bounces) }
     expect find(side, clue, marks, max_trials) == plain_routes.find(side, clue, marks, max_trials)
+  }
+}
+
+// solving.stet counts on this, to take hints in any order.
+test "settling a square never gives a beam more routes or more trials" (side: Side, seed: u64) {
+  answer = plain.random_layout(side, seed)
+  var rng = random.new(seed)
+  var squares = List.filled_by(side * side, at => plain.bit(at / side, at % side))
+  rng.shuffle(edit squares)
+  for clue in plain_beams.all_clues(side, answer) {
+    var settled: Squares = 0, last = find(side, clue, Marks {}, 100)
+    for square in squares {
+      settled |= square
+      layout = Layout { rising: answer.rising & settled, falling: answer.falling & settled }
+      found = find(side, clue, Marks { layout, settled }, 100)
+      if last is some(before) {
+        expect found is some(now)
+          and now.all.size <= before.all.size
+          and now.trials <= before.trials
+      }
+
+      last = found
+    }
+
+    expect last?.all.size == 1 and last?.trials == 0
   }
 }
