@@ -107,10 +107,13 @@ pub fn Puzzle.level(self) -> Level { Level.of_score(@score) }
 
 // Makes one try at a puzzle of this level. About half of all tries come out too easy or too hard.
 pub fn try_to_set(level: Level, edit rng: Rng) -> Puzzle? {
-  // No hint takes more work than the level that's printed beside the puzzle allows.
+  // No hint has a harder method or more routes than the level that's printed beside it allows.
   claim if result is some(puzzle) {
     puzzle.level() == level and puzzle.side == level.side and puzzle.is_within(level.limits())
   }
+
+  // A script doesn't keep its hints' trials, so those can only be limited as they're worked out.
+  claim before hints.work_out(limits: allowed) { allowed == level.limits() }
 
   var solver = Solver.new()
   board = Board.new(level.side, try grow_layout(level, edit solver, edit rng))
