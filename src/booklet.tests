@@ -2,13 +2,27 @@
 import ./beams { Clue }
 import ./grid { Direction, Gate, Layout, Side }
 import ./levels { Level }
+import ./marks { Marks }
 import ./plain
+import ./plain_routes
 
 // A layout, and the squares of it that are known.
 type Case = (Layout, u64)
 
 // `crossed_out` has the routes that hints have ruled out so far, by their beams and bounces.
 type Printed { side: Side, clues: Map<Text, Clue>, crossed_out: List<(Clue, List<u8>)> = [] }
+
+// What README.md and NOTES.md promise of each grade. `hardest` is the cost of its hardest method.
+table Grade | side: Int | hardest: Int {
+  beginner  | 4         | 1
+  easy      | 5         | 1
+  medium    | 6         | 5
+  hard      | 7         | 15
+  expert    | 8         | 15
+}
+
+// What a step adds to the difficulty.
+data Cost { method: Int, trials: Int }
 
 fn first_word(page: [Text]) -> Text { "{page[0].cut(' ').0}" }
 
@@ -101,6 +115,14 @@ fn Printed.cases(self, beam: Str, before: Case) -> List<Case> {
   all.filter(case => not @crossed_out.has(@route_in(case, clue)))
 }
 
+// Checks that a beam's routes can be listed by hand, and returns the mirrors that are pencilled in.
+fn Printed.trials(self, beam: Str, before: Case) -> Int {
+  marks = Marks { layout: before.0, settled: before.1 }
+  found = plain_routes.find(@side, @clues[beam], marks, 30) else panic("that's too much work")
+  expect found.all.size <= 4
+  found.trials
+}
+
 // Reads words such as "the top of column c".
 fn gate_named(name: Str) -> Gate {
   match name.words().list() {
@@ -138,7 +160,7 @@ fn Printed.listed(self, beam: Str, before: Case, listing: Str) -> List<Case> {
 }
 
 // Checks one step, given its three hints, and pencils it in.
-fn Printed.take_step(edit self, edit pencilled: Case, first: Str, second: Str, third: Str) {
+fn Printed.take_step(edit self, edit pencilled: Case, first: Str, second: Str, third: Str) -> Cost {
   words = first.words().list()
   (lists, crossing_out) = second.cut_text("Cross out ")
   listings = lists.split_text("Beam ").list()
@@ -147,9 +169,15 @@ fn Printed.take_step(edit self, edit pencilled: Case, first: Str, second: Str, t
 
   var cases = @listed(words[1], pencilled, listings[1])
   expect cases.size == if first.contains("only one route") { 1 } else { numbers_in(first)[0] }
+  var cost = Cost {
+    method: if cases.size == 1 { 1 } else { 5 },
+    trials: @trials(words[1], pencilled),
+  }
+
   if words.find("Can") is some(at) and crossing_out is some(sentence) {
     other = words[at + 2]
     _ = @listed(other, pencilled, listings[2])
+    cost = Cost { method: 15, trials: cost.trials + @trials(other, pencilled) }
     expect sentence.starts_with("{words[1]}'s (") and sentence.contains(" leave {other} no route.")
     open = cases.filter(case => not @cases(other, case).is_empty())
     expect sentence.count("(") == cases.size - open.size
@@ -164,10 +192,16 @@ fn Printed.take_step(edit self, edit pencilled: Case, first: Str, second: Str, t
   write_in(edit pencilled, third)
   (written, known) = pencilled
   expect not cases.is_empty()
+  var agreed = ~u64(0)
   for (layout, seen) in cases {
-    expect seen & known == known
+    agreed &= seen & ~(layout.rising ^ cases[0].0.rising) & ~(layout.falling ^ cases[0].0.falling)
     expect Layout { rising: layout.rising & known, falling: layout.falling & known } == written
   }
+
+  // Someone who stops at the second hint ends up with the same marks as someone who reads the
+  // third.
+  expect known == agreed
+  cost
 }
 
 // Solves one puzzle from its hints, and returns its side, its answer and its difficulty.
@@ -186,11 +220,15 @@ fn check_puzzle(all_pages: [List<Text>], number: Int) -> (Side, Layout, Int) {
   expect not lines.any(line => line.contains("/") or line.contains(`\`))
   stages = references[..3].map(n => read_steps(entry_on(all_pages, n, number)))
   expect stages.all(steps => steps.size == stages[0].size)
-  var pencilled: Case = (Layout {}, 0)
+  var pencilled: Case = (Layout {}, 0), costs = List<Cost>()
   for at, first in stages[0] {
     expect first.words().filter_map(square_named).is_empty()
-    puzzle.take_step(edit pencilled, first, stages[1][at], stages[2][at])
+    costs.push(puzzle.take_step(edit pencilled, first, stages[1][at], stages[2][at]))
   }
+
+  grade = Grade.from_name(lines[0].cut(',').0.lower_ascii()) else panic("that isn't a grade")
+  expect puzzle.side == grade.side and costs.map(cost => cost.method).max() == grade.hardest
+  expect difficulty == costs.sum(cost => cost.method + cost.trials)
 
   // Every step was forced and no square is left, so there can be no other answer.
   rows = entry_on(all_pages, references[3], number)[1..].map(row => row[4..].replace(" ", ""))
