@@ -39,7 +39,8 @@ beam to try, where it can go, and what to write in) and the answers. Each part h
 | `expert` | 8 by 8 | 18 to 21 | The same, with more routes |
 
 Print it in a fixed-width font, at 10 characters and 6 lines to the inch, or smaller. Pages are at
-most 72 columns by 60 lines, with a form feed between them.
+most 72 columns by 60 lines, with a form feed between them. Use one side of the paper if the hints
+and answers are to be kept apart from the puzzles.
 
 It exits with 1 if it runs out of different puzzles (there are about 15,800 beginner ones), with 2
 for a wrong option, and with 3 if the booklet couldn't be written.
@@ -50,9 +51,10 @@ millions of partial layouts, to see which mirrors and beams leave a puzzle solva
 booklet is written as it's made, once all of the puzzles have been found.
 
 ## What's proved
-The claims are stated in two short models, which share no functions with the program: src/rules.stet
-follows a beam a square at a time, and src/paper.stet prints text a byte at a time. They cover the
-calls that return. That the command finishes, and doesn't panic, is only tested.
+The claims rest on two short models, which share no functions with the program: src/rules.stet
+follows a beam a square at a time, and src/paper.stet prints text a byte at a time. They take a
+hint's method and trials, and a puzzle's level and difficulty, from the program itself. They cover
+the calls that return. That the command finishes, and doesn't panic, is only tested.
 
 - **One answer.** A puzzle's answer fits its clues, and no other arrangement of mirrors does. That
   includes how a mirror turns a beam, the scans along its whole path, and that it runs the same
@@ -62,7 +64,7 @@ calls that return. That the command finishes, and doesn't panic, is only tested.
   hint's list of routes misses none and has none that's impossible, and a route is only crossed out
   if it would leave the other beam none (`Puzzle`, and `work_out` in src/hints.stet).
 - **Hints keep to their level.** None has a harder method, more routes or a higher count of trials
-  than src/levels.stet allows (`try_to_set` in src/puzzles.stet).
+  than src/levels.stet allows (`try_to_set` in src/puzzles.stet, with `work_out` for the trials).
 - **No rotations or reflections.** Among the puzzles that are gathered for a booklet, neither the
   clues nor the answer of one are a rotation or a reflection of another's. The difficulty number
   never falls, and there are as many as were asked for, unless the command gives up
@@ -96,11 +98,13 @@ paragraph that's taller than a page.
   page references, redo each hint with plain square-by-square rules, check each route that's listed
   or crossed out, and compare the result with the printed answer.
 - That the pieces, which are made on several cores, are written out once each and in order.
-- That a hint lists no route twice, and that its trials, and so the difficulty number, are counted
-  rightly.
-- That good puzzles aren't refused: the search says "several answers" only when there are, and the
-  lister gives up only when it's over its limit. The search is compared with trying all 19,683
-  layouts of a 3 by 3 grid.
+- That a hint lists no route twice, crosses out every route that would block the other beam, and
+  settles all that the rest agree on.
+- That trials are counted rightly, and that a puzzle's printed level and difficulty are those of its
+  hints.
+- That good puzzles aren't refused: the search says "several answers" only when there are, the
+  lister gives up only when it's over its limit, and no other route is taken for a crossed-out one.
+  The search is compared with trying all 19,683 layouts of a 3 by 3 grid.
 - That the fast ways of tracing a layout's beams, counting routes, judging layouts and choosing
   hints give what the plain ones do, and that lines and pages break at the same places. The plain
   ways are kept in src/plain_*.tests, and test/run.sh pins some whole booklets.
