@@ -6,15 +6,9 @@
 - **Is the number of mirrors a clue?** It's printed beside each puzzle, so that solvers can check
   their work. The beams alone leave one arrangement, and no hint uses the number.
 - **What paper?** Pages are plain ASCII of at most 72 columns and 60 lines, which fits A4 and Letter.
-- **Separate pages, or separate sheets?** Each part starts a new page. Copied on both sides, the
-  default booklet has its first hints on the back of its last puzzles. Blank pages between the parts
-  would prevent that, and waste paper on one side.
-- **Must a puzzle need its level's hardest method?** It's graded by its printed hints, which always
-  use that method. But about one Hard puzzle in ten, and one Expert in a hundred, can be solved
-  without comparing two beams. Refusing those would change what many seeds give.
-- **Must a seed give the same booklet in every version?** Page 2 records no version, so mending how
-  puzzles are chosen can change a puzzle in a reprint. test/run.sh pins some booklets, so that this
-  doesn't happen by accident.
+- **May `--mix`, `--week`, `--used` or `--part` be given twice?** That's taken for a wrong use, and
+  exits with 2, so that `--part rules --part puzzles` can't drop the rules in silence. Any other
+  option that's repeated takes its last value.
 
 ## Rules that must always hold
 1. Each puzzle has exactly one arrangement of mirrors that fits its clues, and that's the answer
@@ -28,19 +22,32 @@
    are on separate pages.
 6. The booklet is all that a solver needs: it explains the rules, nothing runs off a page, and its
    page references are right.
+7. If each week is printed by the last week's command, with any mix, no puzzle comes twice, even
+   rotated or reflected.
+8. A part's pages are exactly those of the whole booklet.
+9. The command for printing a booklet again prints that very booklet.
+10. A seed and options give the same booklet, byte for byte, in every version.
 
 ## Other rules
 - A puzzle's difficulty is the total effort of its hints. A hint costs 1, 5 or 15 by its method, and
   1 for each mirror that's pencilled in while listing routes, dead ends included. Those are counted
   from the beam's easier end, without any that plainly miss its exit. Medium starts at 30, and
   src/levels.stet has the other bands. Neighboring puzzles can have the same number.
+- A puzzle is graded by its printed hints, even if there's an easier way to solve it.
 - A hint lists at most 4 routes for a beam, and finding them takes at most 30 pencilled mirrors.
   Easier levels allow fewer.
 - Two puzzles count as the same if their answers are rotations or reflections of each other, even if
   they show different beams.
 - If the count doesn't divide evenly, the easier levels get the extra puzzles. So a count below the
   number of levels leaves out the hardest ones.
-- Booklets with the same seed share puzzles, even if their other options differ. Booklets with
-  different seeds aren't compared, and may now and then share a small one.
-- The command gives up after more than 10,000 tries in a row that find no new puzzle, and then prints
-  no booklet.
+- A seed has one fixed list of puzzles for each level. A booklet passes over those that `--used`
+  counts and takes the next. Puzzles of the same difficulty are printed in the list's order.
+  Booklets with different seeds aren't compared, and may now and then share a small puzzle.
+- A list ends after more than 10,000 tries in a row that find no new puzzle. A level that a booklet
+  takes nothing from can't run out, but the limit of 100,000 still applies to its `--used`.
+- Each part begins a new page, and needn't begin a new sheet.
+- Week 1 may be given a `--used` that isn't all zeros.
+- Every week but 999 gives next week's command, even if the same mix would then run out or pass the
+  limit, since the mix can be changed.
+- A printed command with `--mix` that's too long for its line is broken before an option, with ` \`.
+  One with `-n` is wrapped at a space with no `\`, as rule 10 requires, and is typed as one line.
