@@ -3,6 +3,7 @@ import ./beams { Clue }
 import ./grid { Direction, Gate, Layout, Side }
 import ./levels { Level }
 import ./marks { Marks }
+import ./mixes { Mix }
 import ./plain
 import ./plain_routes
 
@@ -239,8 +240,8 @@ fn check_puzzle(all_pages: [List<Text>], number: Int) -> (Side, Layout, Int) {
   (puzzle.side, answer, difficulty)
 }
 
-fn check_booklet(count: collection.Count, wanted: [Level], seed: u64) {
-  book = Booklet(collection.gather(count, wanted, seed), "mirrors")
+fn check_booklet(count: mixes.Count, from: Level, to: Level, seed: u64) {
+  book = Booklet(collection.gather(Mix.even(count, from, to), seed), "mirrors")
   text = List.filled_by(book.piece_count(), number => book.piece(number)).join("")
   expect text.bytes.all(byte => byte is ' '..='~' | '\n' | '\x0c')
   all_pages = text.split('\x0c').map(page => page.lines().map(line => "{line}"))
@@ -272,25 +273,25 @@ fn check_booklet(count: collection.Count, wanted: [Level], seed: u64) {
 
 test "a booklet of every level keeps all of the rules" {
   set_time_limit(120s)
-  check_booklet(15, Level.all, u64(each(0..4)))
+  check_booklet(15, :beginner, :expert, u64(each(0..4)))
 }
 
-test "so does one with a single puzzle" { check_booklet(1, [:beginner], 0) }
+test "so does one with a single puzzle" { check_booklet(1, :beginner, :beginner, 0) }
 
 test "so does one whose hints run over many pages" {
   set_time_limit(120s)
-  check_booklet(20, [:expert], 5)
+  check_booklet(20, :expert, :expert, 5)
 }
 
 test "so does one whose sections are printed in several pieces" {
   set_time_limit(120s)
-  expect Booklet(collection.gather(67, [:easy, :medium], 6), "").piece_count() > 6
-  check_booklet(each(32, 33, 67), [:easy, :medium], 6)
+  expect Booklet(collection.gather(Mix.even(67, :easy, :medium), 6), "").piece_count() > 6
+  check_booklet(each(32, 33, 67), :easy, :medium, 6)
 }
 
 // The first expert layout that each seed could use has a hint that crosses out a route, and settles
 // no square that's in its way.
 test "a route that's been crossed out isn't offered again" {
   set_time_limit(120s)
-  check_booklet(1, [:expert], u64(each(304, 413)))
+  check_booklet(1, :expert, :expert, u64(each(304, 413)))
 }

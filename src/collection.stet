@@ -2,6 +2,7 @@
 import parallel
 import random
 import ./levels { Level }
+import ./mixes { Mix }
 import ./puzzles { Puzzle }
 import ./symmetry { Shape, Symmetry }
 
@@ -18,8 +19,6 @@ pub type Collection { pub readonly puzzles: List<Puzzle> }
 type Pile { puzzles: List<Puzzle> = [], shapes: Set<Shape> = Set() }
   claim every puzzle in @puzzles { @shapes.has(shape_of(puzzle)) }
   claim every i in 0..@puzzles.size, j in 0..i { shape_of(@puzzles[i]) != shape_of(@puzzles[j]) }
-
-pub type Count = Int where it >= 1
 
 // The search gave up after this many puzzles of a level, as it was only finding the same ones
 // again.
@@ -75,15 +74,12 @@ pub proof fn no_two_are_images(collection: Collection, i: Size, j: Size, how: Sy
   symmetry.images_share_a_shape(a.side, a.answer, b.answer, how)
 }
 
-// Shares the count evenly among the levels. The easier ones get any that are left over.
-pub fn gather(count: Count, wanted: [Level], seed: u64) -> Collection {
-  require wanted.size > 0
-  claim if succeeds { result.puzzles.size == count }
+pub fn gather(mix: Mix, seed: u64) -> Collection {
+  claim if succeeds { result.puzzles.size == mix.shares.sum() }
 
   var pile = Pile {}
-  for at, level in wanted {
-    share = (count - pile.puzzles.size).ceil_div(wanted.size - at)
-    pile.add_level(level, share, seed, max_fruitless_tries)
+  for level in Level.all {
+    pile.add_level(level, mix.at(level), seed, max_fruitless_tries)
   }
 
   pile.sorted()

@@ -21,7 +21,7 @@ test "a puzzle is refused in any rotation or reflection, or with other beams" {
 // There are only some thousands of these, so a run of this length meets many twice.
 test "a long run of small puzzles has no two alike" {
   set_time_limit(120s)
-  collection = gather(1000, [:beginner], 1)
+  collection = gather(Mix.even(1000, :beginner, :beginner), 1)
   expect collection.puzzles.size == 1000
   var seen = Set<Layout>()
   for puzzle in collection.puzzles {
@@ -32,11 +32,12 @@ test "a long run of small puzzles has no two alike" {
 
 test "the levels share the count, and scores never fall" {
   set_time_limit(120s)
-  all = gather(7, Level.all, 2).puzzles
+  all = gather(Mix.even(7, :beginner, :expert), 2).puzzles
   expect all.map(puzzle => puzzle.level())
     == [:beginner, :beginner, :easy, :easy, :medium, :hard, :expert]
   expect all.map(puzzle => puzzle.score).is_sorted()
-  expect gather(1, Level.all, 2).puzzles.map(puzzle => puzzle.level()) == [:beginner]
+  expect gather(Mix.even(1, :beginner, :expert), 2).puzzles.map(puzzle => puzzle.level())
+    == [:beginner]
 }
 
 test "it gives up when it stops finding new puzzles" {
@@ -59,5 +60,5 @@ test "batches and one sort give what trying and inserting one at a time does" {
     }
   }
 
-  expect gather(count, [:beginner], 4).puzzles == expected
+  expect gather(Mix.even(count, :beginner, :beginner), 4).puzzles == expected
 }

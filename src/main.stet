@@ -5,8 +5,9 @@ import cli
 import cores
 import io
 import ./booklet { Booklet }
-import ./collection { Count }
+import ./collection
 import ./levels { Level }
+import ./mixes { Count, Mix }
 
 // Prints a booklet of hidden-mirror puzzles, with hints and answers.
 data Options {
@@ -24,8 +25,8 @@ const random_seeds = 1_000_000_000
 fn main() -> u8 {
   options = cli.read<Options>("mirrors") catch e { return cli.report(e) }
   seed = options.seed else u64(Random.below(random_seeds))
-  wanted = Level.all[Int(options.from)..Int(options.to) + 1]
-  puzzles = collection.gather(options.count, wanted, seed) catch e {
+  mix = Mix.even(options.count, options.from, options.to)
+  puzzles = collection.gather(mix, seed) catch e {
     return io.report(
       1,
       "mirrors: couldn't find more than {e.found} different {e.level.name} puzzles, so ask for fewer or start at a harder level",

@@ -44,7 +44,7 @@ test "pieces come out whole and in order, with nothing left over from a spare bu
     with scenarios {
   set_time_limit(120s)
   recipe = "mirrors -n 40 --from beginner --to beginner --seed 1"
-  book = Booklet(collection.gather(40, [:beginner], 1), recipe)
+  book = Booklet(collection.gather(Mix.even(40, :beginner, :beginner), 1), recipe)
   expected = List.filled_by(book.piece_count(), number => book.piece(number)).join("")
   expect book.piece(1, "what was left in a spare buffer") == book.piece(1)
   with_tool(() => expect run_command(recipe.trim_prefix("mirrors ")).stdout == expected)
