@@ -8,6 +8,7 @@ import parallel
 import ./collection { Collection }
 import ./drawing
 import ./introduction
+import ./orders { Order }
 import ./pages { PageNumber, Paragraph, Place, Printer, Section }
 import ./paper { Cursor }
 import ./puzzles { Puzzle }
@@ -53,9 +54,8 @@ pub type Booklet {
   // The pieces have each puzzle's entry in each part, once and in order.
   claim cover(@pieces, parts.size, @collection.puzzles)
 
-// `recipe` is the command that prints the same booklet again.
-pub fn Booklet.new(take collection: Collection, recipe: Str) -> Booklet {
-  opening = introduction.whole(recipe)
+pub fn Booklet.new(take collection: Collection, order: Order) -> Booklet {
+  opening = introduction.whole(order)
   all = collection.puzzles
   var first_pages = List<PageNumber>(), starts = List<List<u32>>(), pieces = List<Piece>()
   var page = 1 + opening.page_count

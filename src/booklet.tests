@@ -3,7 +3,7 @@ import ./beams { Clue }
 import ./grid { Direction, Gate, Layout, Side }
 import ./levels { Level }
 import ./marks { Marks }
-import ./mixes { Mix }
+import ./mixes
 import ./plain
 import ./plain_routes
 
@@ -240,8 +240,10 @@ fn check_puzzle(all_pages: [List<Text>], number: Int) -> (Side, Layout, Int) {
   (puzzle.side, answer, difficulty)
 }
 
+fn booklet_for(order: Order) -> Booklet { Booklet(collection.gather(order), order) }
+
 fn check_booklet(count: mixes.Count, from: Level, to: Level, seed: u64) {
-  book = Booklet(collection.gather(Mix.even(count, from, to), seed), "mirrors")
+  book = booklet_for(Order { request: :even(count, from, to), seed })
   text = List.filled_by(book.piece_count(), number => book.piece(number)).join("")
   expect text.bytes.all(byte => byte is ' '..='~' | '\n' | '\x0c')
   all_pages = text.split('\x0c').map(page => page.lines().map(line => "{line}"))
@@ -285,7 +287,7 @@ test "so does one whose hints run over many pages" {
 
 test "so does one whose sections are printed in several pieces" {
   set_time_limit(120s)
-  expect Booklet(collection.gather(Mix.even(67, :easy, :medium), 6), "").piece_count() > 6
+  expect booklet_for(Order { request: :even(67, :easy, :medium), seed: 6 }).piece_count() > 6
   check_booklet(each(32, 33, 67), :easy, :medium, 6)
 }
 

@@ -2,7 +2,7 @@
 import parallel
 import random
 import ./levels { Level }
-import ./mixes { Mix }
+import ./orders { Order }
 import ./puzzles { Puzzle }
 import ./symmetry { Shape, Symmetry }
 
@@ -74,12 +74,13 @@ pub proof fn no_two_are_images(collection: Collection, i: Size, j: Size, how: Sy
   symmetry.images_share_a_shape(a.side, a.answer, b.answer, how)
 }
 
-pub fn gather(mix: Mix, seed: u64) -> Collection {
-  claim if succeeds { result.puzzles.size == mix.shares.sum() }
+pub fn gather(order: Order) -> Collection {
+  claim if succeeds { result.puzzles.size == order.mix().shares.sum() }
 
+  mix = order.mix()
   var pile = Pile {}
   for level in Level.all {
-    pile.add_level(level, mix.at(level), seed, max_fruitless_tries)
+    pile.add_level(level, mix.at(level), order.seed, max_fruitless_tries)
   }
 
   pile.sorted()

@@ -21,7 +21,7 @@ test "a puzzle is refused in any rotation or reflection, or with other beams" {
 // There are only some thousands of these, so a run of this length meets many twice.
 test "a long run of small puzzles has no two alike" {
   set_time_limit(120s)
-  collection = gather(Mix.even(1000, :beginner, :beginner), 1)
+  collection = gather(Order { request: :even(1000, :beginner, :beginner), seed: 1 })
   expect collection.puzzles.size == 1000
   var seen = Set<Layout>()
   for puzzle in collection.puzzles {
@@ -32,11 +32,12 @@ test "a long run of small puzzles has no two alike" {
 
 test "the levels share the count, and scores never fall" {
   set_time_limit(120s)
-  all = gather(Mix.even(7, :beginner, :expert), 2).puzzles
+  all = gather(Order { request: :even(7, :beginner, :expert), seed: 2 }).puzzles
   expect all.map(puzzle => puzzle.level())
     == [:beginner, :beginner, :easy, :easy, :medium, :hard, :expert]
   expect all.map(puzzle => puzzle.score).is_sorted()
-  expect gather(Mix.even(1, :beginner, :expert), 2).puzzles.map(puzzle => puzzle.level())
+  expect gather(Order { request: :even(1, :beginner, :expert), seed: 2 }).puzzles
+      .map(puzzle => puzzle.level())
     == [:beginner]
 }
 
@@ -60,5 +61,5 @@ test "batches and one sort give what trying and inserting one at a time does" {
     }
   }
 
-  expect gather(Mix.even(count, :beginner, :beginner), 4).puzzles == expected
+  expect gather(Order { request: :even(count, :beginner, :beginner), seed: 4 }).puzzles == expected
 }

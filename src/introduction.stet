@@ -4,23 +4,23 @@ import ./boards { Board }
 import ./drawing
 import ./grid { Layout }
 import ./levels { Level }
+import ./orders { Order }
 import ./pages { Entry, Paragraph, Section }
 import ./puzzles { Puzzle }
 import ./wording
 
-// `recipe` is the command that prints the same booklet again.
-pub fn whole(recipe: Str) -> Section {
+pub fn whole(order: Order) -> Section {
   claim result.fills(1)
 
-  [first, second] = sections(recipe)
+  [first, second] = sections(order)
   first.followed_by(second)
 }
 
-fn sections(recipe: Str) -> [Section; 2] {
+fn sections(order: Order) -> [Section; 2] {
   claim result[0].fills(1) and result[1].fills(1 + result[0].page_count)
 
   first = Section.new("MIRROR PUZZLES", 1, [rules(), example()])
-  help = [advice(), about_hints(), about_grades(), about_copies(recipe)]
+  help = [advice(), about_hints(), about_grades(), about_copies(order)]
   [first, Section.new("IF YOU GET STUCK", 1 + first.page_count, help)]
 }
 
@@ -130,8 +130,30 @@ fn about_grades() -> Entry {
   )
 }
 
-fn about_copies(recipe: Str) -> Entry {
-  Entry { heading: "TO PRINT THIS BOOKLET AGAIN", paragraphs: [pages.wrap("  ", recipe)] }
+fn about_copies(order: Order) -> Entry {
+  Entry { heading: "TO PRINT THIS BOOKLET AGAIN", paragraphs: [command(order)] }
+}
+
+// A long command is broken before an option, so that it runs as printed.
+fn command(order: Order) -> Paragraph {
+  options = order.options()
+
+  // Booklets in this form were printed with no backslash, and their bytes mustn't change.
+  if order.request is :even(_, _, _) { return pages.wrap("  ", "mirrors {options.join(" ")}") }
+
+  continues = ` \`
+  var lines = List<Text>(), line = "  mirrors"
+  for at, option in options {
+    room = pages.width - if at == options.size - 1 { 0 } else { continues.size }
+    if line.size + 1 + option.size <= room {
+      line.add(" {option}")
+    } else {
+      lines.push(line + continues)
+      line = "    {option}"
+    }
+  }
+
+  Paragraph.of(lines + [line])
 }
 
 // Makes a point of each paragraph in the text, and wraps it to the page.

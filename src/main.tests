@@ -44,8 +44,36 @@ test "pieces come out whole and in order, with nothing left over from a spare bu
     with scenarios {
   set_time_limit(120s)
   recipe = "mirrors -n 40 --from beginner --to beginner --seed 1"
-  book = Booklet(collection.gather(Mix.even(40, :beginner, :beginner), 1), recipe)
+  order = Order { request: :even(40, :beginner, :beginner), seed: 1 }
+  book = Booklet(collection.gather(order), order)
   expected = List.filled_by(book.piece_count(), number => book.piece(number)).join("")
   expect book.piece(1, "what was left in a spare buffer") == book.piece(1)
   with_tool(() => expect run_command(recipe.trim_prefix("mirrors ")).stdout == expected)
+}
+
+test "a mix says how many puzzles each level has" with scenarios {
+  with_tool(() => {
+    result = run_command("--seed 7 --mix 2,0,1,0,0")
+    expect levels_in(result.stdout) == ["Beginner", "Beginner", "Medium"]
+    expect result.stdout.contains("AGAIN\n  mirrors --mix 2,0,1,0,0 --seed 7\n\x0c")
+  })
+}
+
+const misuses: List<(Text, Text)> = [
+  ("--mix 2,2,2,2,2 -n 10 --seed 7", "--mix"),
+  ("--mix 2,2,2,2,2 --from beginner", "--from"),
+  ("--mix 2,2,2,2,2 --to expert", "--to"),
+  ("--mix 1,1,1,1", "--mix"),
+  ("--mix -1,1,1,1,1", "--mix"),
+  ("--mix 0,0,0,0,0", "--mix"),
+  ("--mix 1,0,0,0,100001", "--mix"),
+  ("--mix 1,0,0,0,0 --mix=0,1,0,0,0", "--mix"),
+]
+
+test "a misused option is named, and no booklet is printed" with scenarios {
+  (arguments, name) = each(misuses)
+  with_tool(() => {
+    result = run_command(arguments)
+    expect result.exit_code == 2 and result.stdout == "" and result.stderr.contains(name)
+  })
 }
