@@ -15,13 +15,13 @@ pub type Collection { pub readonly puzzles: List<Puzzle> }
   }
   claim every i in 0..@puzzles.size, j in 0..i { shape_of(@puzzles[i]) != shape_of(@puzzles[j]) }
 
-// The puzzles so far, in the order that they were found.
+// The puzzles so far, in the order that they were found. `shapes` also has those of earlier weeks.
 type Pile { puzzles: List<Puzzle> = [], shapes: Set<Shape> = Set() }
   claim every puzzle in @puzzles { @shapes.has(shape_of(puzzle)) }
   claim every i in 0..@puzzles.size, j in 0..i { shape_of(@puzzles[i]) != shape_of(@puzzles[j]) }
 
-// The search gave up after this many puzzles of a level, as it was only finding the same ones
-// again.
+// The search gave up after this many puzzles of a level, counting the used ones, as it was only
+// finding the same ones again.
 pub data RanOut { level: Level, found: Size }
 
 // Tries are made on all cores, a batch at a time. A batch has as many as there are puzzles still to
@@ -33,11 +33,12 @@ const max_batch = 1024
 const max_fruitless_tries = 10_000
 
 // Returns false if the puzzle, or an image of it, is already there.
-fn Pile.add(edit self, take puzzle: Puzzle) -> Bool {
-  claim @puzzles.size == old @puzzles.size + Int(result)
+// A used puzzle isn't kept, but its images are still refused.
+fn Pile.add(edit self, take puzzle: Puzzle, is_used: Bool = false) -> Bool {
+  claim @puzzles.size == old @puzzles.size + Int(result and not is_used)
 
   if not @shapes.add(shape_of(puzzle)) { return false }
-  @puzzles.push(puzzle)
+  if not is_used { @puzzles.push(puzzle) }
   true
 }
 
@@ -77,25 +78,29 @@ pub proof fn no_two_are_images(collection: Collection, i: Size, j: Size, how: Sy
 pub fn gather(order: Order) -> Collection {
   claim if succeeds { result.puzzles.size == order.mix().shares.sum() }
 
-  mix = order.mix()
+  (used, mix) = (order.used(), order.mix())
   var pile = Pile {}
   for level in Level.all {
-    pile.add_level(level, mix.at(level), order.seed, max_fruitless_tries)
+    pile.add_level(level, used.at(level), mix.at(level), order.seed, max_fruitless_tries)
   }
 
   pile.sorted()
 }
 
-fn Pile.add_level(edit self, level: Level, count: Int, seed: u64, patience: Size) {
-  require count >= 0
+// A seed's list for a level has what its tries find, in order, less any image of an earlier puzzle.
+// This passes over the first `used` of that list, and adds the next `count`.
+fn Pile.add_level(edit self, level: Level, used: Int, count: Int, seed: u64, patience: Size) {
+  require used >= 0, count >= 0
   claim if succeeds { @puzzles.size == old @puzzles.size + count }
 
+  if count == 0 { return }
+  end = used + count
   var found = 0, tries = 0, fruitless = 0
-  while found < count {
-    batch_size = (count - found).clamp(min_batch, max_batch)
+  while found < end {
+    batch_size = (end - found).clamp(min_batch, max_batch)
     for candidate in take try_batch(level, seed, tries, batch_size) {
-      if found == count { break }
-      if candidate is some(puzzle) and @add(puzzle) {
+      if found == end { break }
+      if candidate is some(puzzle) and @add(puzzle, is_used: found < used) {
         found += 1
         fruitless = 0
       } else {

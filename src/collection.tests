@@ -1,4 +1,6 @@
 import ./grid { Layout }
+import ./mixes { Mix }
+import ./orders { Week }
 import ./plain
 import ./samples
 
@@ -44,8 +46,8 @@ test "the levels share the count, and scores never fall" {
 test "it gives up when it stops finding new puzzles" {
   // The second run's tries are the first one's, so each finds a puzzle that's already there.
   var pile = Pile {}
-  pile.add_level(:beginner, 20, 3, max_fruitless_tries)
-  expect pile.add_level(:beginner, 1, 3, 10) fails RanOut { level: :beginner, found: 0 }
+  pile.add_level(:beginner, 0, 20, 3, max_fruitless_tries)
+  expect pile.add_level(:beginner, 0, 1, 3, 10) fails RanOut { level: :beginner, found: 0 }
 }
 
 test "batches and one sort give what trying and inserting one at a time does" {
@@ -62,4 +64,62 @@ test "batches and one sort give what trying and inserting one at a time does" {
   }
 
   expect gather(Order { request: :even(count, :beginner, :beginner), seed: 4 }).puzzles == expected
+}
+
+fn weekly(mix: Mix, used: Mix, seed: u64) -> Order {
+  Order { request: :weekly(mix, Week { number: 1, used }), seed }
+}
+
+// A list's kth puzzle is the one that `-n k` has and `-n k-1` doesn't.
+fn start_of_list(level: Level, size: Int, seed: u64) -> List<Puzzle> {
+  var list = List<Puzzle>()
+  for count in 1..=size {
+    for puzzle in gather(Order { request: :even(count, level, level), seed }).puzzles {
+      list.push_unique(puzzle)
+    }
+  }
+
+  list
+}
+
+test "a week takes the next puzzles of each list, and ties stay in the list's order" {
+  set_time_limit(120s)
+  (mix, used) = (Mix { shares: [12, 3, 0, 1, 1] }, Mix { shares: [9, 0, 3, 2, 1] })
+  expected = Level.all.flat_map(level => {
+    copy start_of_list(level, used.at(level) + mix.at(level), 7)[used.at(level)..]
+  })
+
+  expect gather(weekly(mix, used, 7)).puzzles == expected.sorted_by(puzzle => puzzle.score)
+}
+
+test "no puzzle comes round again in a year of weeks" {
+  set_time_limit(120s)
+  var used = Mix {}, seen = Set<Layout>()
+  for week in 0..52 {
+    order = weekly(Mix { shares: [9 + week % 7, 0, 0, 0, 0] }, used, 1)
+    for puzzle in gather(order).puzzles {
+      expect not seen.has(puzzle.answer)
+      seen.extend(plain.images(4, puzzle.answer))
+    }
+
+    used = order.next_week()?.used() else panic("there's a next week")
+  }
+}
+
+test "a level that nothing is taken from can't run out" {
+  order = weekly(Mix { shares: [0, 1, 0, 0, 0] }, Mix { shares: [100_000, 0, 0, 0, 100_000] }, 1)
+  expect gather(order).puzzles.size == 1
+}
+
+// With no patience, a list ends at its first fruitless try.
+fn end_of_list(used: Size, count: Size) -> Size? {
+  var pile = Pile {}
+  pile.add_level(:beginner, used, count, 3, 0) catch e { return e.found }
+  none
+}
+
+test "a list runs out at the same place, however many of its puzzles are used" {
+  size = end_of_list(0, 1000) else panic("some try is fruitless")
+  expect end_of_list(size - 1, 1) is none
+  expect end_of_list(size - 1, 2) == size and end_of_list(size + 5, 1) == size
 }

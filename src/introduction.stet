@@ -20,7 +20,7 @@ fn sections(order: Order) -> [Section; 2] {
   claim result[0].fills(1) and result[1].fills(1 + result[0].page_count)
 
   first = Section.new("MIRROR PUZZLES", 1, [rules(), example()])
-  help = [advice(), about_hints(), about_grades(), about_copies(order)]
+  help = [advice(), about_hints(), about_grades()] + about_copies(order)
   [first, Section.new("IF YOU GET STUCK", 1 + first.page_count, help)]
 }
 
@@ -130,8 +130,11 @@ fn about_grades() -> Entry {
   )
 }
 
-fn about_copies(order: Order) -> Entry {
-  Entry { heading: "TO PRINT THIS BOOKLET AGAIN", paragraphs: [command(order)] }
+fn about_copies(order: Order) -> List<Entry> {
+  again = Entry { heading: "TO PRINT THIS BOOKLET AGAIN", paragraphs: [command(order)] }
+  next = order.next_week() else return [again]
+  note = pages.wrap("  ", "You may change the numbers after --mix. Keep the rest.")
+  [again, Entry { heading: "TO PRINT NEXT WEEK'S BOOKLET", paragraphs: [command(next), note] }]
 }
 
 // A long command is broken before an option, so that it runs as printed.

@@ -1,10 +1,14 @@
 import ./mixes { Mix }
-import ./orders { Request }
+import ./orders { Request, Week }
 
 const widest = Mix { shares: [100_000; 5] }
 
 test "the rules and the example share the first page, and the advice fits on the second" {
-  request = each(Request.even(Int.max_value(), :beginner, :beginner), Request.mixed(widest))
+  request = each(
+    Request.even(Int.max_value(), :beginner, :beginner),
+    Request.mixed(widest),
+    Request.weekly(widest, Week { number: 998, used: widest }),
+  )
   longest = Order { request, seed: u64.max_value() }
   expect sections(longest).map(section => section.page_count) == [1, 1]
 }

@@ -1,5 +1,5 @@
-// mirrors [--count N] [--from LEVEL] [--to LEVEL] [--seed N]
-// mirrors --mix COUNTS [--seed N]
+// mirrors [[--count N] [--from LEVEL] [--to LEVEL] | --mix COUNTS] [--seed N]
+//   [--week N [--used COUNTS]]
 //
 // Sets a booklet of mirror puzzles, and prints it on standard output.
 import cli

@@ -68,6 +68,19 @@ const misuses: List<(Text, Text)> = [
   ("--mix 0,0,0,0,0", "--mix"),
   ("--mix 1,0,0,0,100001", "--mix"),
   ("--mix 1,0,0,0,0 --mix=0,1,0,0,0", "--mix"),
+  ("--week 0", "--week"),
+  ("--week 1000 --seed 7 --used 0,0,0,0,0", "--week"),
+  ("--week 1 --week 1", "--week"),
+  ("--week 1 --from hard --to easy", "--from"),
+  ("--week 1 -n 500001", "--count"),
+  ("--seed 7 --week 2", "--used"),
+  ("--seed 7 --used 0,0,0,0,0", "--week"),
+  ("--week 1 --used 0,0,0,0,0", "--seed"),
+  ("--seed 7 --week 2 --used 1,2,3", "--used"),
+  ("--seed 7 --week 2 --used 1,0,0,0,0 --used 2,0,0,0,0", "--used"),
+  ("--seed 7 --week 2 --used 0,99999,0,0,0", "--used"),
+  ("--seed 7 --week 2 --used 0,100001,0,0,0 --mix 1,0,0,0,0", "--used"),
+  ("--seed 7 --week 2 --used 9223372036854775807,0,0,0,0 --mix 1,0,0,0,0", "--used"),
 ]
 
 test "a misused option is named, and no booklet is printed" with scenarios {
@@ -75,5 +88,51 @@ test "a misused option is named, and no booklet is printed" with scenarios {
   with_tool(() => {
     result = run_command(arguments)
     expect result.exit_code == 2 and result.stdout == "" and result.stderr.contains(name)
+  })
+}
+
+// Returns the arguments of the command under this heading, as a shell would join its lines.
+fn command_under(heading: Str, booklet: Str) -> Text {
+  rest = booklet.cut_text("{heading}\n  mirrors ").1 else panic("there's no such command")
+  rest.replace("\\\n", "").lines()[0].words().list().join(" ")
+}
+
+test "a week's page 2 ends with its own command and the next week's" with scenarios {
+  ending = """
+    TO PRINT THIS BOOKLET AGAIN
+      mirrors --mix 1,0,1,0,0 --seed 7 --week 2 --used 2,2,1,0,0
+
+    TO PRINT NEXT WEEK'S BOOKLET
+      mirrors --mix 1,0,1,0,0 --seed 7 --week 3 --used 3,2,2,0,0
+      You may change the numbers after --mix. Keep the rest.
+    """
+  with_tool(() => {
+    result = run_command("--mix 1,0,1,0,0 --seed 7 --week 2 --used 2,2,1,0,0")
+    expect result.stdout.contains("\n\n{ending}\n\x0cPUZZLES")
+    expect result.stdout.contains("PUZZLE 1\nBeginner, difficulty 9. Find 4 mirrors.\n")
+    expect result.stdout.contains("PUZZLE 2\nMedium, difficulty 40. Find 11 mirrors.\n")
+  })
+}
+
+test "week 999 has no next week" with scenarios {
+  with_tool(() => {
+    before = run_command("-n 1 --seed 7 --week 998 --used 5,0,0,0,0").stdout
+    last = run_command(command_under("NEXT WEEK'S BOOKLET", before)).stdout
+    expect last.contains(
+      "AGAIN\n  mirrors --mix 1,0,0,0,0 --seed 7 --week 999 --used 6,0,0,0,0\n\x0c"
+    )
+  })
+}
+
+test "the command for printing a mix or a week again prints that very booklet" with scenarios {
+  arguments = each(
+    "--mix 0,2,0,1,0",
+    "-n 3 --from easy --to medium --week 1",
+    "--mix 1,0,0,0,0 --week 1 --seed 7 --used 3,0,0,0,0",
+    "--mix 1,0,0,0,0 --week 998 --seed 18446744073709551615 --used 4,100000,100000,0,100000",
+  )
+  with_tool(() => {
+    first = run_command(arguments)
+    expect run_command(command_under("AGAIN", first.stdout)) == first
   })
 }

@@ -24,6 +24,12 @@ pub Mix is FromText {
 
 pub fn Mix.at(self, level: Level) -> Share { @shares[Int(level)] }
 
+pub fn Mix.plus(self, other: Mix) -> Mix {
+  var total = self
+  for at, share in other.shares { total.shares[at] += share }
+  total
+}
+
 // Shares the count evenly among these levels. The easier ones get any that are left over.
 pub fn Mix.even(count: Count, from: Level, to: Level) -> Mix {
   require Int(from) <= Int(to)

@@ -2,7 +2,7 @@
 import cli
 import ./levels { Level }
 import ./mixes { Count, Mix }
-import ./orders { Request }
+import ./orders { Request, Week, WeekNumber }
 
 // Prints a booklet of hidden-mirror puzzles, with hints and answers.
 pub data Options {
@@ -13,10 +13,21 @@ pub data Options {
   // how many puzzles of each level, beginner to expert, as in 4,3,0,1,0;
   // in place of -n, --from and --to; at most 100,000 of a level
   mix: Mix?,
+  // makes this one of a series of booklets that share a seed and repeat no puzzle;
+  // every page names the week, and page 2 has next week's command
+  week: WeekNumber?,
+  // how many puzzles of each level the earlier weeks took, as in 8,6,0,2,0;
+  // needs --week and --seed, and is needed after week 1;
+  // a level's used and new puzzles may total 100,000 at most
+  used: Mix?,
 }
 
 pub Options is cli.Cli {
-  count as "-n --count", from as "--from", to as "--to", mix as "--mix COUNTS"
+  count as "-n --count",
+  from as "--from",
+  to as "--to",
+  mix as "--mix COUNTS",
+  used as "--used COUNTS"
 }
 
 const most_of_a_level = 100_000
@@ -27,7 +38,7 @@ pub fn Options.read() -> Options {
   options = cli.read<Options>("mirrors")
 
   // cli can only refuse every repeat, and the other options have always taken their last value.
-  for name in ["--mix"] {
+  for name in ["--mix", "--week", "--used"] {
     if Env.args().count(argument => argument.cut('=').0 == name) > 1 {
       fail misuse("{name} was given twice")
     }
@@ -38,22 +49,45 @@ pub fn Options.read() -> Options {
 
 // Fails if the options don't go together.
 pub fn Options.request(self) -> Request {
-  mix = @mix else {
-    (count, from, to) = (@count else 10, @from else Level.beginner, @to else Level.expert)
+  week = @chosen_week()
+  (count, from, to) = (@count else 10, @from else Level.beginner, @to else Level.expert)
+  mix = if @mix is some(given) {
+    if @count is not none or @from is not none or @to is not none {
+      fail misuse("--mix can't be given with -n (--count), --from or --to")
+    }
+
+    if given == Mix {} { fail misuse("--mix can't be all 0") }
+    given
+  } else {
     if Int(from) > Int(to) { fail misuse("--from is a harder level than --to") }
-    return :even(count, from, to)
+    if week is none { return :even(count, from, to) }
+    Mix.even(count, from, to)
   }
 
-  if @count is not none or @from is not none or @to is not none {
-    fail misuse("--mix can't be given with -n (--count), --from or --to")
+  @check_totals(mix)
+  if week is some(this) { :weekly(mix, this) } else { :mixed(mix) }
+}
+
+fn Options.chosen_week(self) -> Week? {
+  if @used is not none and (@week is none or @seed is none) {
+    fail misuse("--used needs both --week and --seed")
   }
 
-  if mix == Mix {} { fail misuse("--mix can't be all 0") }
+  number = try @week
+  if number > 1 and @used is none {
+    fail misuse("after --week 1, both --used and --seed are needed, as on last week's page 2")
+  }
+
+  Week { number, used: @used else Mix {} }
+}
+
+fn Options.check_totals(self, mix: Mix) {
+  counted_by: LogLine = if @mix is none { "-n (--count) with --week" } else { "--mix" }
   for level in Level.all {
-    if mix.at(level) > most_of_a_level {
-      fail misuse("--mix: more than {most_of_a_level} {level.name} puzzles")
+    used = @used?.at(level) else 0
+    if mix.at(level) > most_of_a_level - used {
+      names: LogLine = if used == 0 { counted_by } else { "--used and {counted_by}" }
+      fail misuse("{names} may come to {most_of_a_level} {level.name} puzzles at most")
     }
   }
-
-  :mixed(mix)
 }
