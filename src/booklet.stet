@@ -9,7 +9,7 @@ import ./collection { Collection }
 import ./drawing
 import ./introduction
 import ./orders { Order }
-import ./pages { PageNumber, Paragraph, Place, Printer, Section }
+import ./pages { PageNumber, Paragraph, Place, Printer, Rule, Section }
 import ./paper { Cursor }
 import ./puzzles { Puzzle }
 import ./wording { Stage }
@@ -41,6 +41,7 @@ data Measures { starts: List<u32>, pieces: List<Piece>, page_count: Size }
 // `first_pages` and `starts` have an item for each part.
 pub type Booklet {
   collection: Collection,
+  rule: Rule,
   opening: Section,
   first_pages: List<PageNumber>,
   starts: List<List<u32>>,
@@ -71,7 +72,7 @@ pub fn Booklet.new(take collection: Collection, order: Order) -> Booklet {
     starts.push(measures.starts)
   }
 
-  Booklet { collection, opening, first_pages, starts, pieces }
+  Booklet { collection, rule: pages.rule_with(order.label()), opening, first_pages, starts, pieces }
 }
 
 // A puzzle's grid comes after its grade, its page references and a blank line.
@@ -184,7 +185,8 @@ pub fn Booklet.piece(self, number: Size, take buffer: Text = "") -> Text {
   proof follows_the_last_piece(self, number)
   buffer.clear()
   buffer.reserve(piece_bytes)
-  var printer = Printer.new(parts[piece.part].title(), @first_pages[piece.part], piece.from, buffer)
+  var printer =
+    Printer.new(parts[piece.part].title(), @rule, @first_pages[piece.part], piece.from, buffer)
   var out = Paragraph.new(), heading = ""
   for at in piece.first..piece.end {
     invariant printer.place == place_before(piece.part, @collection.puzzles, at)

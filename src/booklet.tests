@@ -3,7 +3,8 @@ import ./beams { Clue }
 import ./grid { Direction, Gate, Layout, Side }
 import ./levels { Level }
 import ./marks { Marks }
-import ./mixes
+import ./mixes { Mix }
+import ./orders { Week }
 import ./plain
 import ./plain_routes
 
@@ -242,11 +243,18 @@ fn check_puzzle(all_pages: [List<Text>], number: Int) -> (Side, Layout, Int) {
 
 fn booklet_for(order: Order) -> Booklet { Booklet(collection.gather(order), order) }
 
-fn check_booklet(count: mixes.Count, from: Level, to: Level, seed: u64) {
-  book = booklet_for(Order { request: :even(count, from, to), seed })
+fn pages_of(book: Booklet) -> List<List<Text>> {
   text = List.filled_by(book.piece_count(), number => book.piece(number)).join("")
   expect text.bytes.all(byte => byte is ' '..='~' | '\n' | '\x0c')
-  all_pages = text.split('\x0c').map(page => page.lines().map(line => "{line}"))
+  text.split('\x0c').map(page => page.lines().map(line => "{line}"))
+}
+
+fn check_booklet(count: mixes.Count, from: Level, to: Level, seed: u64) {
+  check_order(Order { request: :even(count, from, to), seed }, count)
+}
+
+fn check_order(order: Order, count: Size) {
+  all_pages = pages_of(booklet_for(order))
   for at, page in all_pages {
     expect page.size <= 60 and page.all(line => line.size <= 72)
     expect page[0].ends_with(" Page {at + 1}")
@@ -270,7 +278,8 @@ fn check_booklet(count: mixes.Count, from: Level, to: Level, seed: u64) {
     difficulties.push(difficulty)
   }
 
-  expect difficulties.is_sorted() and not text.contains("PUZZLE {count + 1}")
+  expect difficulties.is_sorted()
+  expect not all_pages.any(page => page.any(line => line.contains("PUZZLE {count + 1}")))
 }
 
 test "a booklet of every level keeps all of the rules" {
@@ -296,4 +305,24 @@ test "so does one whose sections are printed in several pieces" {
 test "a route that's been crossed out isn't offered again" {
   set_time_limit(120s)
   check_booklet(1, :expert, :expert, u64(each(304, 413)))
+}
+
+test "each page of a week names it, and is otherwise as it would be" {
+  set_time_limit(120s)
+  (mix, seed) = (Mix.even(67, :easy, :medium), u64.max_value())
+  usual = pages_of(booklet_for(Order { request: :mixed(mix), seed }))
+  week = Week { number: 999, used: Mix {} }
+  weekly = pages_of(booklet_for(Order { request: :weekly(mix, week), seed }))
+  expect weekly.size == usual.size
+  for at, page in weekly {
+    expect page[1] == "== Week 999, seed 18446744073709551615 ================================="
+    expect usual[at][1] == "=".repeat(72) and page[0] == usual[at][0]
+    expect at == 1 or page[2..] == usual[at][2..]
+  }
+}
+
+test "a later week with an uneven mix keeps all of the rules" {
+  set_time_limit(120s)
+  week = Week { number: 3, used: Mix { shares: [8, 6, 0, 2, 0] } }
+  check_order(Order { request: :weekly(Mix { shares: [4, 3, 0, 1, 0] }, week), seed: 7 }, 8)
 }

@@ -19,9 +19,10 @@ pub fn whole(order: Order) -> Section {
 fn sections(order: Order) -> [Section; 2] {
   claim result[0].fills(1) and result[1].fills(1 + result[0].page_count)
 
-  first = Section.new("MIRROR PUZZLES", 1, [rules(), example()])
+  rule = pages.rule_with(order.label())
+  first = Section.new("MIRROR PUZZLES", rule, 1, [rules(), example()])
   help = [advice(), about_hints(), about_grades()] + about_copies(order)
-  [first, Section.new("IF YOU GET STUCK", 1 + first.page_count, help)]
+  [first, Section.new("IF YOU GET STUCK", rule, 1 + first.page_count, help)]
 }
 
 fn rules() -> Entry {

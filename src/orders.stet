@@ -31,6 +31,9 @@ pub fn Order.next_week(self) -> Order? {
   Order { request: :weekly(mix, next), seed: @seed }
 }
 
+// What each page says, so that loose copies from different weeks can be told apart.
+pub fn Order.label(self) -> Text? { @week().map(week => "Week {week.number}, seed {@seed}") }
+
 // The options that print this booklet, each with its value.
 pub fn Order.options(self) -> List<Text> {
   seed = "--seed {@seed}"

@@ -11,10 +11,17 @@ pub const height = 60
 const body_height = height - 3
 
 const spaces: Words = " ".repeat(width)
-const rule: Words = "=".repeat(width)
 
 // Text that stays on one line, and takes a column for each byte.
 pub type Words = Text where it.bytes.all(byte => ' ' <= byte <= '~')
+
+// The second line of a page.
+pub type Rule = Words where it.size == width
+
+pub fn rule_with(label: Str?) -> Rule {
+  start = if label is some(words) { "== {words} =" } else { "" }
+  start.pad_end(width, '=')
+}
 
 // Lines that have to stay on one page.
 pub type Paragraph { pub readonly text: Text = "", pub readonly height: Size = 0 }
@@ -157,6 +164,7 @@ pub type PageNumber = Size where it >= 1
 // them.
 pub type Printer {
   title: Words,
+  rule: Rule,
   pub readonly first_page: PageNumber,
   pub readonly from: Place,
   pub readonly place: Place,
@@ -168,6 +176,7 @@ pub type Printer {
 // of `buffer` is used.
 pub fn Printer.new(
   take title: Words,
+  take rule: Rule,
   first_page: PageNumber,
   from: Place = Place {},
   take buffer: Text = "",
@@ -175,8 +184,8 @@ pub fn Printer.new(
   claim result.first_page == first_page and result.from == from and result.place == from
 
   buffer.clear()
-  if from.used == 0 { begin_page(edit buffer, title, first_page) }
-  Printer { title, first_page, from, place: from, text: buffer }
+  if from.used == 0 { begin_page(edit buffer, title, rule, first_page) }
+  Printer { title, rule, first_page, from, place: from, text: buffer }
 }
 
 const continued = " (continued)"
@@ -196,7 +205,7 @@ pub inline fn Printer.add(edit self, heading: Str, paragraph: Paragraph, begins_
   @place.pass(paragraph.height, begins_entry)
   is_new_page = @place.page != before.page
   if is_new_page {
-    begin_page(edit @text, @title, @first_page + @place.page)
+    begin_page(edit @text, @title, @rule, @first_page + @place.page)
   } else if begins_entry and before.used > 0 {
     add_line(edit @text, "", "")
   }
@@ -245,7 +254,7 @@ inline fn add_line(edit text: Text, words: Str, more: Str) {
   text.push('\n')
 }
 
-fn begin_page(edit text: Text, title: Words, number: Int) {
+fn begin_page(edit text: Text, title: Words, rule: Rule, number: Int) {
   claim (old text).bytes.is_prefix_of(text)
   claim turns_the_page(old text, text, number)
 
@@ -253,7 +262,7 @@ fn begin_page(edit text: Text, title: Words, number: Int) {
   if number > 1 { text.push('\x0c') }
   corner: Words = "Page {number}"
   add_line(edit text, "{title}{spaces[..width - title.size - corner.size]}", corner)
-  add_line(edit text, rule[..width], "")
+  add_line(edit text, rule, "")
   add_line(edit text, "", "")
 }
 
@@ -276,10 +285,10 @@ pub spec fn Section.fills(self, first_page: Int) -> Bool {
   }
 }
 
-pub fn Section.new(title: Str, first_page: PageNumber, entries: [Entry]) -> Section {
+pub fn Section.new(title: Str, rule: Rule, first_page: PageNumber, entries: [Entry]) -> Section {
   claim result.fills(first_page)
 
-  var printer = Printer.new(title, first_page)
+  var printer = Printer.new(title, rule, first_page)
   for entry in entries {
     for at, paragraph in entry.paragraphs { printer.add(entry.heading, paragraph, at == 0) }
   }
