@@ -11,6 +11,7 @@ import ./introduction
 import ./orders { Order }
 import ./pages { PageNumber, Paragraph, Place, Printer, Rule, Section }
 import ./paper { Cursor }
+import ./portions { Portion }
 import ./puzzles { Puzzle }
 import ./wording { Stage }
 
@@ -25,6 +26,14 @@ fn Part.title(self) -> Str {
     :puzzles => "PUZZLES"
     :hints(stage) => stage.title
     :answers => "ANSWERS"
+  }
+}
+
+fn Part.portion(self) -> Portion {
+  match self {
+    :puzzles => :puzzles
+    :hints(_) => :hints
+    :answers => :answers
   }
 }
 
@@ -147,6 +156,15 @@ inline fn pass_hints(
 }
 
 pub fn Booklet.piece_count(self) -> Size { 1 + @pieces.size }
+
+fn Booklet.portion_of(self, number: Size) -> Portion {
+  if number == 0 { :rules } else { parts[@pieces[number - 1].part].portion() }
+}
+
+// The numbers of the pieces that make up these portions, in the booklet's order.
+pub fn Booklet.pieces_in(self, wanted: [Portion]) -> List<Int> {
+  List.filled_by(@piece_count(), number => number).filter(number => wanted.has(@portion_of(number)))
+}
 
 // Lines average little more than half of the page's width, so a piece seldom outgrows this.
 const piece_bytes = piece_pages * pages.height * pages.width * 3 / 4

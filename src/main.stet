@@ -1,5 +1,5 @@
 // mirrors [[--count N] [--from LEVEL] [--to LEVEL] | --mix COUNTS] [--seed N]
-//   [--week N [--used COUNTS]]
+//   [--week N [--used COUNTS]] [--part NAMES]
 //
 // Sets a booklet of mirror puzzles, and prints it on standard output.
 import cli
@@ -9,6 +9,7 @@ import ./booklet { Booklet }
 import ./collection
 import ./options { Options }
 import ./orders { Order }
+import ./portions { Portion }
 
 // A seed that's chosen for the user is short enough to copy from paper.
 const random_seeds = 1_000_000_000
@@ -16,6 +17,7 @@ const random_seeds = 1_000_000_000
 fn main() -> u8 {
   given = Options.read() catch e { return cli.report(e) }
   request = given.request() catch e { return cli.report(e) }
+  wanted = given.portions() catch e { return cli.report(e) }
   order = Order { request, seed: given.seed else u64(Random.below(random_seeds)) }
   puzzles = collection.gather(order) catch e {
     return io.report(
@@ -24,7 +26,7 @@ fn main() -> u8 {
     )
   }
 
-  print(Booklet(puzzles, order)) catch e {
+  print(Booklet(puzzles, order), wanted) catch e {
     return io.report(3, "mirrors: the booklet is incomplete: {e}")
   }
 
@@ -41,16 +43,18 @@ fn SpareBuffers.give_back(edit self, take buffer: Text) { @buffers.push(buffer) 
 locked port Spares = SpareBuffers { borrow, give_back }
 
 // One core writes a piece while the others make the next ones.
-fn print(book: Booklet) {
-  numbers = List.filled_by(book.piece_count(), number => number)
+fn print(book: Booklet, wanted: [Portion]) {
+  numbers = book.pieces_in(wanted)
   with Spares = SpareBuffers {} {
     _ = cores.fold(
       numbers,
       :in_order,
-      0,
+      true,
       number => book.piece(number, Spares.borrow()),
-      (_, take text) => {
-        io.write_stdout(text)
+      (edit is_first, take text) => {
+        // Each page after page 1 begins with a form feed, which the first one printed mustn't have.
+        io.write_stdout(if is_first { text.trim_prefix("\x0c") } else { text[..] })
+        is_first = false
         Spares.give_back(text)
       },
     )

@@ -81,6 +81,12 @@ const misuses: List<(Text, Text)> = [
   ("--seed 7 --week 2 --used 0,99999,0,0,0", "--used"),
   ("--seed 7 --week 2 --used 0,100001,0,0,0 --mix 1,0,0,0,0", "--used"),
   ("--seed 7 --week 2 --used 9223372036854775807,0,0,0,0 --mix 1,0,0,0,0", "--used"),
+  ("--part hints", "--seed"),
+  ("--seed 7 --part=", "--part"),
+  ("--seed 7 --part clues", "--part"),
+  ("--seed 7 --part rules,", "--part"),
+  ("--seed 7 --part rules,hints,rules", "--part"),
+  ("--seed 7 --part rules --part hints", "--part"),
 ]
 
 test "a misused option is named, and no booklet is printed" with scenarios {
@@ -134,5 +140,40 @@ test "the command for printing a mix or a week again prints that very booklet" w
   with_tool(() => {
     first = run_command(arguments)
     expect run_command(command_under("AGAIN", first.stdout)) == first
+  })
+}
+
+table part_named_by(first_word: Str) -> Str {
+  "MIRROR" or "IF" => "rules"
+  "PUZZLES"        => "puzzles"
+  "ANSWERS"        => "answers"
+  else             => "hints"
+}
+
+// Sixty puzzles take two pieces.
+test "any choice of parts prints exactly those pages of the whole booklet" with scenarios {
+  set_time_limit(120s)
+  arguments = "--mix 60,0,0,0,0 --seed 7 --week 2 --used 3,0,0,0,0"
+  var choices: List<List<Text>> = [[]]
+  for name in ["answers", "rules", "hints", "puzzles"] {
+    choices += choices.map(names => names + [name])
+  }
+
+  with_tool(() => {
+    whole = run_command(arguments).stdout
+    for names in choices[1..] {
+      expected = whole.split('\x0c').filter(page => names.has(part_named_by(page.cut(' ').0)))
+      result = run_command("{arguments} --part {names.join(",")}")
+      expect result.exit_code == 0 and result.stdout == expected.join("\x0c")
+    }
+  })
+}
+
+test "the help explains every option" with scenarios {
+  with_tool(() => {
+    help = run_command("--help").stdout
+    for name in ["count", "from", "to", "seed", "mix", "week", "used", "part"] {
+      expect help.lines().any(line => line.trim().trim_prefix("-n, ").starts_with("--{name} "))
+    }
   })
 }

@@ -3,6 +3,7 @@ import cli
 import ./levels { Level }
 import ./mixes { Count, Mix }
 import ./orders { Request, Week, WeekNumber }
+import ./portions { Portion, Selection }
 
 // Prints a booklet of hidden-mirror puzzles, with hints and answers.
 pub data Options {
@@ -20,6 +21,9 @@ pub data Options {
   // needs --week and --seed, and is needed after week 1;
   // a level's used and new puzzles may total 100,000 at most
   used: Mix?,
+  // prints only some of rules, puzzles, hints and answers, as in rules,puzzles;
+  // pages keep their numbers; needs --seed
+  part: Selection?,
 }
 
 pub Options is cli.Cli {
@@ -27,7 +31,8 @@ pub Options is cli.Cli {
   from as "--from",
   to as "--to",
   mix as "--mix COUNTS",
-  used as "--used COUNTS"
+  used as "--used COUNTS",
+  part as "--part NAMES"
 }
 
 const most_of_a_level = 100_000
@@ -38,7 +43,7 @@ pub fn Options.read() -> Options {
   options = cli.read<Options>("mirrors")
 
   // cli can only refuse every repeat, and the other options have always taken their last value.
-  for name in ["--mix", "--week", "--used"] {
+  for name in ["--mix", "--week", "--used", "--part"] {
     if Env.args().count(argument => argument.cut('=').0 == name) > 1 {
       fail misuse("{name} was given twice")
     }
@@ -66,6 +71,15 @@ pub fn Options.request(self) -> Request {
 
   @check_totals(mix)
   if week is some(this) { :weekly(mix, this) } else { :mixed(mix) }
+}
+
+pub fn Options.portions(self) -> List<Portion> {
+  selection = @part else return copy Portion.all
+  if @seed is none {
+    fail misuse("--part needs --seed, so that the parts belong together")
+  }
+
+  selection.portions
 }
 
 fn Options.chosen_week(self) -> Week? {

@@ -16,6 +16,26 @@ test "$("$PROGRAM" -n 5000 --seed 2 | cksum)" = "3060898965 13927167"
 test "$("$PROGRAM" -n 15000 --to beginner --seed 3 | cksum)" = "2559928535 19670427"
 test "$("$PROGRAM" -n 7 --from medium --seed 18446744073709551615 | cksum)" = "3196320648 27626"
 
+# So do mixes, weeks and parts.
+pinned() {
+  sum=$1
+  shift
+  "$PROGRAM" "$@" > pinned.txt
+  test "$(cksum < pinned.txt)" = "$sum"
+}
+pinned "2475593500 537" --mix 0,1,1,1,0 --seed 7 --part answers
+pinned "1683100774 5964" -n 3 --from easy --to hard --seed 7 --week 1 --part puzzles,rules
+pinned "1750470685 7680" --mix 1,0,1,0,0 --seed 7 --week 2 --used 2,2,1,0,0
+pinned "46609188 778" --mix 1,0,0,0,0 --seed 1 --week 999 --used 15863,0,0,0,0 \
+  --part puzzles,answers
+
+# A command that's broken over lines runs in a shell as it's printed.
+mirrors() { "$PROGRAM" "$@"; }
+mirrors -n 2 --seed 18446744073709551615 --week 10 --used 10,99999,100000,0,0 > week.txt
+sed -n '/^TO PRINT THIS BOOKLET AGAIN/,/^$/p' week.txt | sed 1d > again.sh
+grep -q ' \\$' again.sh
+. ./again.sh | cmp - week.txt
+
 # A seed gives the same booklet on one core as on all of them.
 if command -v taskset > /dev/null; then
   core=$(taskset -cp $$ | sed 's/.*: //; s/[,-].*//')
@@ -29,6 +49,14 @@ code=0
 test "$code" -eq 1
 test ! -s too-many.txt
 grep -q "couldn't find more than 15864 different beginner puzzles" error.txt
+
+# So is a week that goes one past the end of a list.
+code=0
+"$PROGRAM" --mix 2,0,0,0,0 --seed 1 --week 999 --used 15863,0,0,0,0 > too-many.txt 2> error.txt ||
+  code=$?
+test "$code" -eq 1
+test ! -s too-many.txt
+grep -q "15864 different beginner puzzles" error.txt
 
 if test -w /dev/full; then
   code=0
