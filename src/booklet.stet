@@ -163,6 +163,9 @@ fn Booklet.portion_of(self, number: Size) -> Portion {
 
 // The numbers of the pieces that make up these portions, in the booklet's order.
 pub fn Booklet.pieces_in(self, wanted: [Portion]) -> List<Int> {
+  claim every number in 0..@piece_count() { result.has(number) == wanted.has(@portion_of(number)) }
+  claim every at in 1..result.size { result[at - 1] < result[at] }
+
   List.filled_by(@piece_count(), number => number).filter(number => wanted.has(@portion_of(number)))
 }
 

@@ -1,4 +1,6 @@
 // Gathers the puzzles of one booklet.
+part proofs/collection
+
 import parallel
 import random
 import ./levels { Level }
@@ -63,24 +65,74 @@ pub proof fn no_two_are_images(collection: Collection, i: Size, j: Size, how: Sy
     and symmetry.turns_clues_into(a.side, a.script.shown(), b.script.shown(), how))
   claim not (a.side == b.side and symmetry.turns_into(a.side, a.answer, b.answer, how))
 
-  if a.side != b.side { return }
-  symmetry.answers_turn_with_clues(
-    a.side,
-    a.script.shown(),
-    a.answer,
-    b.script.shown(),
-    b.answer,
-    how,
-  )
-  symmetry.images_share_a_shape(a.side, a.answer, b.answer, how)
+  differ_by_shape(a, b, how)
+}
+
+// The shapes in a seed's list for a level, as far as this many tries have found them.
+spec fn listed(level: Level, seed: u64, tries: Int) -> [Shape] {
+  opaque
+
+  claim every shape in result { shape.side == level.side }
+  claim every i in 0..result.size, j in 0..i { result[i] != result[j] }
+
+  if not (0 < tries <= Int.max_value()) { return [] }
+  earlier = listed(level, seed, tries - 1)
+  puzzle = make_try(level, seed, tries - 1) else return earlier
+  if earlier.has(shape_of(puzzle)) { earlier } else { earlier + [shape_of(puzzle)] }
+}
+
+// Whether the list has this shape somewhere in `first..end`.
+spec fn is_listed_in(level: Level, seed: u64, first: Int, end: Int, shape: Shape) -> Bool {
+  opaque
+
+  any tries: Int {
+    list = listed(level, seed, tries)
+    first < list.size <= end and list.last() == shape
+  }
+}
+
+// Whether the puzzle is one of those that follow the order's used ones.
+spec fn is_due(order: Order, puzzle: Puzzle) -> Bool {
+  level = puzzle.level()
+  used = order.used().at(level)
+  is_listed_in(level, order.seed, used, used + order.mix().at(level), shape_of(puzzle))
+}
+
+// If each week is printed by the last week's command, with any mix, then no week's puzzle is a
+// rotation or a reflection of an earlier week's, and nor is its answer.
+pub proof fn none_comes_twice(
+  weeks: [Order],
+  i: Size,
+  j: Size,
+  a: Puzzle,
+  b: Puzzle,
+  how: Symmetry,
+) {
+  require orders.is_series(weeks), i < j < weeks.size, is_due(weeks[i], a), is_due(weeks[j], b)
+  claim not (a.side == b.side
+    and symmetry.turns_clues_into(a.side, a.script.shown(), b.script.shown(), how))
+  claim not (a.side == b.side and symmetry.turns_into(a.side, a.answer, b.answer, how))
+
+  orders.counts_as_used(weeks, i, j, a.level())
+  differ_by_week(weeks[i], weeks[j], a, b)
+  differ_by_shape(a, b, how)
 }
 
 pub fn gather(order: Order) -> Collection {
   claim if succeeds { result.puzzles.size == order.mix().shares.sum() }
+  claim if succeeds {
+    every puzzle in result.puzzles { is_due(order, puzzle) }
+  }
 
   (used, mix) = (order.used(), order.mix())
   var pile = Pile {}
-  for level in Level.all {
+  for at, level in Level.all {
+    invariant every later: Level {
+      if Int(later) >= at { pile.lacks(later) }
+    }
+
+    invariant every puzzle in pile.puzzles { is_due(order, puzzle) }
+
     pile.add_level(level, used.at(level), mix.at(level), order.seed, max_fruitless_tries)
   }
 
@@ -92,14 +144,27 @@ pub fn gather(order: Order) -> Collection {
 fn Pile.add_level(edit self, level: Level, used: Int, count: Int, seed: u64, patience: Size) {
   require used >= 0, count >= 0
   claim if succeeds { @puzzles.size == old @puzzles.size + count }
+  spec is_new_level = (old self).lacks(level)
+  claim if is_new_level { @has_grown_from(old self, level, seed, used, used + count) }
 
   if count == 0 { return }
   end = used + count
   var found = 0, tries = 0, fruitless = 0
   while found < end {
+    invariant 0 <= tries and 0 <= found <= end
+    invariant @puzzles.size == old @puzzles.size + max(found - used, 0)
+    invariant if is_new_level and found < end { @has_list(level, seed, tries, found) }
+    invariant if is_new_level { @has_grown_from(old self, level, seed, used, end) }
+
     batch_size = (end - found).clamp(min_batch, max_batch)
-    for candidate in take try_batch(level, seed, tries, batch_size) {
+    for at, candidate in take try_batch(level, seed, tries, batch_size) {
+      invariant 0 <= found <= end
+      invariant @puzzles.size == old @puzzles.size + max(found - used, 0)
+      invariant if is_new_level and found < end { @has_list(level, seed, tries + at, found) }
+      invariant if is_new_level { @has_grown_from(old self, level, seed, used, end) }
+
       if found == end { break }
+      proof lists_one_more_try(level, seed, tries + at, candidate, used, end)
       if candidate is some(puzzle) and @add(puzzle, is_used: found < used) {
         found += 1
         fruitless = 0
@@ -113,10 +178,19 @@ fn Pile.add_level(edit self, level: Level, used: Int, count: Int, seed: u64, pat
   }
 }
 
-// Each try has its own stream of random numbers, so the number of cores makes no difference.
 fn try_batch(level: Level, seed: u64, first_try: Int, batch_size: Size) -> List<Puzzle?> {
-  parallel.filled_by(batch_size, i => {
-    var rng = random.stream(seed, (first_try + i) * Level.all.size + Int(level))
-    puzzles.try_to_set(level, edit rng)
-  })
+  claim result.size == batch_size
+  claim every at, candidate in result {
+    first_try + at < Int.max_value() and candidate == make_try(level, seed, first_try + at)
+  }
+
+  parallel.filled_by(batch_size, i => make_try(level, seed, first_try + i))
+}
+
+// Each try has its own stream of random numbers, so the number of cores makes no difference.
+fn make_try(level: Level, seed: u64, number: Int) -> Puzzle? {
+  claim if result is some(puzzle) { puzzle.level() == level and puzzle.side == level.side }
+
+  var rng = random.stream(seed, number * Level.all.size + Int(level))
+  puzzles.try_to_set(level, edit rng)
 }

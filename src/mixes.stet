@@ -25,6 +25,8 @@ pub Mix is FromText {
 pub fn Mix.at(self, level: Level) -> Share { @shares[Int(level)] }
 
 pub fn Mix.plus(self, other: Mix) -> Mix {
+  claim every level: Level { result.at(level) == @at(level) + other.at(level) }
+
   var total = self
   for at, share in other.shares { total.shares[at] += share }
   total

@@ -26,9 +26,30 @@ pub fn Order.used(self) -> Mix { @week()?.used else Mix {} }
 
 // Returns none after the last week, and for a booklet that isn't one of a series.
 pub fn Order.next_week(self) -> Order? {
+  claim (result is not none) == (@week() is some(this) and this.number < 999)
+
   :weekly(mix, week) = @request else return none
   next = Week { number: try WeekNumber.of(week.number + 1), used: week.used.plus(mix) }
   Order { request: :weekly(mix, next), seed: @seed }
+}
+
+// Whether each order is the last one's next week, apart from its mix.
+pub spec fn is_series(weeks: [Order]) -> Bool {
+  every at in 1..weeks.size {
+    weeks[at - 1].next_week() is some(next)
+      and weeks[at].seed == next.seed
+      and weeks[at].week() == next.week()
+  }
+}
+
+// A week counts as used all that any earlier week took.
+pub proof fn counts_as_used(weeks: [Order], i: Size, j: Size, level: Level) {
+  require is_series(weeks), i < j < weeks.size
+  decreases j
+  claim weeks[j].seed == weeks[i].seed
+  claim weeks[j].used().at(level) >= weeks[i].used().at(level) + weeks[i].mix().at(level)
+
+  if i < j - 1 { counts_as_used(weeks, i, j - 1, level) }
 }
 
 // What each page says, so that loose copies from different weeks can be told apart.
