@@ -154,12 +154,10 @@ fn Pile.add_level(edit self, level: Level, used: Int, count: Int, seed: u64, pat
     invariant 0 <= tries and 0 <= found <= end
     invariant @puzzles.size == old @puzzles.size + max(found - used, 0)
     invariant if is_new_level and found < end { @has_list(level, seed, tries, found) }
-    invariant if is_new_level { @has_grown_from(old self, level, seed, used, end) }
 
     batch_size = (end - found).clamp(min_batch, max_batch)
     for at, candidate in take try_batch(level, seed, tries, batch_size) {
       invariant 0 <= found <= end
-      invariant @puzzles.size == old @puzzles.size + max(found - used, 0)
       invariant if is_new_level and found < end { @has_list(level, seed, tries + at, found) }
       invariant if is_new_level { @has_grown_from(old self, level, seed, used, end) }
 
