@@ -28,7 +28,11 @@ beam to try, where it can go, and what to write in) and the answers. Each part h
 |-|-|-|
 | `-n`, `--count` | How many puzzles, shared evenly among the levels | 10, on about 20 pages |
 | `--from`, `--to` | The easiest and the hardest level | `beginner`, `expert` |
-| `--seed` | The same seed and options give the same booklet. Page 2 records them | random |
+| `--seed` | The same seed and options give the same booklet in every version. Page 2 records them | random |
+| `--mix` | How many of each level, as in `4,3,0,1,0`, in place of `-n`, `--from` and `--to` | |
+| `--week` | Which booklet of a series this is, from 1 to 999. Every page names it | |
+| `--used` | How many of each level the earlier weeks took. Needs `--week` and `--seed` | zeros in week 1, and needed after |
+| `--part` | Any of `rules`, `puzzles`, `hints` and `answers`, with commas. Needs `--seed` | all |
 
 | Level | Grid | Mirrors | Its hardest hints |
 |-|-|-|-|
@@ -39,8 +43,17 @@ beam to try, where it can go, and what to write in) and the answers. Each part h
 | `expert` | 8 by 8 | 18 to 21 | The same, with more routes |
 
 Print it in a fixed-width font, at 10 characters and 6 lines to the inch, or smaller. Pages are at
-most 72 columns by 60 lines, with a form feed between them. Use one side of the paper if the hints
-and answers are to be kept apart from the puzzles.
+most 72 columns by 60 lines, with a form feed between them. A part needn't begin a new sheet, so for
+two-sided copies, print the hints and answers apart from the puzzles, with `--part`.
+
+For a term of weekly booklets, start with `--week 1`. Each week's page 2 has the next week's
+command. Change the numbers after `--mix` as you like and keep the rest, and no puzzle comes twice.
+
+    tmp/mirrors --mix 4,3,0,1,0 --seed 7 --week 1 --part rules,puzzles > handout.txt
+    tmp/mirrors --mix 4,3,0,1,0 --seed 7 --week 1 --part hints,answers > tutor.txt
+    tmp/mirrors --mix 0,6,0,1,0 --seed 7 --week 2 --used 4,3,0,1,0 > week-2.txt
+
+With `--mix` or `--week`, a level's used and new puzzles may total 100,000 at most.
 
 It exits with 1 if it runs out of different puzzles (there are about 15,800 beginner ones), with 2
 for a wrong option, and with 3 if the booklet couldn't be written.
@@ -48,13 +61,15 @@ for a wrong option, and with 3 if the booklet couldn't be written.
 On four cores, the default booklet takes a few milliseconds. 5,000 puzzles (14 MB of text) take
 0.08 s and 5 MB of memory, and 50,000 take 0.8 s and 21 MB. Nearly all of that goes on testing
 millions of partial layouts, to see which mirrors and beams leave a puzzle solvable by hand. The
-booklet is written as it's made, once all of the puzzles have been found.
+booklet is written as it's made, once all of the puzzles have been found. A week finds the used
+puzzles again in order to pass over them, which takes about 10 s with every level at its limit.
 
 ## What's proved
 The claims rest on two short models, which share no functions with the program: src/rules.stet
 follows a beam a square at a time, and src/paper.stet prints text a byte at a time. They take a
-hint's method and trials, and a puzzle's level and difficulty, from the program itself. They cover
-the calls that return. That the command finishes, and doesn't panic, is only tested.
+hint's method and trials, and a puzzle's level and difficulty, from the program itself, and so too
+what a seed's tries find. They cover the calls that return. That the command finishes, and doesn't
+panic, is only tested.
 
 - **One answer.** A puzzle's answer fits its clues, and no other arrangement of mirrors does. That
   includes how a mirror turns a beam, the scans along its whole path, and that it runs the same
@@ -69,6 +84,11 @@ the calls that return. That the command finishes, and doesn't panic, is only tes
   clues nor the answer of one are a rotation or a reflection of another's. The difficulty number
   never falls, and there are as many as were asked for, unless the command gives up
   (src/collection.stet).
+- **No puzzle comes twice in a series.** A week's puzzles are among the next ones of its seed's
+  lists, after those that are used. If each week has the seed and the used counts that the last one
+  worked out for it, then whatever the mixes, no puzzle or answer is a rotation or a reflection of
+  an earlier week's (`gather` and `none_comes_twice` in src/collection.stet). Writing those numbers
+  on page 2, and reading them from the command line, is only tested.
 - **Nothing changes in storage.** Clues and hints are read from a puzzle's script as they went in,
   and each route as the squares where its beam bounces (`Script.new` in src/scripts.stet).
 - **Pages are printed as they were measured.** Taken in order, a booklet's pieces are plain ASCII,
@@ -98,6 +118,9 @@ paragraph that's taller than a page.
   page references, redo each hint with plain square-by-square rules, check each route that's listed
   or crossed out, and compare the result with the printed answer.
 - That the pieces, which are made on several cores, are written out once each and in order.
+- That a part's pages are exactly those of the whole booklet, for every choice of parts.
+- That the commands on page 2 print the same booklet and the next week's, that a seed's list is what
+  `-n` gives and ties keep its order, and that wrong options are refused.
 - That a hint lists no route twice, crosses out every route that would block the other beam, and
   settles all that the rest agree on.
 - That trials are counted rightly, and that a puzzle's printed level and difficulty are those of its
