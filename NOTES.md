@@ -6,9 +6,6 @@
 - **Is the number of mirrors a clue?** It's printed beside each puzzle, so that solvers can check
   their work. The beams alone leave one arrangement, and no hint uses the number.
 - **What paper?** Pages are plain ASCII of at most 72 columns and 60 lines, which fits A4 and Letter.
-- **May `--mix`, `--week`, `--used` or `--part` be given twice?** That's taken for a wrong use, and
-  exits with 2, so that `--part rules --part puzzles` can't drop the rules in silence. Any other
-  option that's repeated takes its last value.
 
 ## Rules that must always hold
 1. Each puzzle has exactly one arrangement of mirrors that fits its clues, and that's the answer
@@ -27,6 +24,8 @@
 8. A part's pages are exactly those of the whole booklet.
 9. The command for printing a booklet again prints that very booklet.
 10. A seed and options give the same booklet, byte for byte, in every version.
+11. Every page of a titled booklet shows the title exactly as it was given.
+12. A title changes no puzzle, hint, answer or page number.
 
 ## Other rules
 - A puzzle's difficulty is the total effort of its hints. A hint costs 1, 5 or 15 by its method, and
@@ -49,5 +48,12 @@
 - Week 1 may be given a `--used` that isn't all zeros.
 - Every week but 999 gives next week's command, even if the same mix would then run out or pass the
   limit, since the mix can be changed.
-- A printed command with `--mix` that's too long for its line is broken before an option, with ` \`.
-  One with `-n` is wrapped at a space with no `\`, as rule 10 requires, and is typed as one line.
+- Giving `--mix`, `--week`, `--used`, `--part` or `--title` twice exits with 2, and names it. Any
+  other option that's repeated takes its last value.
+- The argument after `--title` is the title, even if it begins with a dash or is an option's name.
+- A printed command with `--mix` or `--title` that's too long for its line is broken before an
+  option, with ` \`. One with `-n` and no title is wrapped at a space with no `\`, as rule 10
+  requires, and is typed as one line.
+- Each command on page 2 ends with the title in single quotes, where an apostrophe is written `'\''`.
+  If that's too long for a line of its own, which takes at least 11 apostrophes, the title is quoted
+  in two halves. A `\` joins them, and the second isn't indented.
