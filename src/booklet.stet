@@ -81,7 +81,14 @@ pub fn Booklet.new(take collection: Collection, order: Order) -> Booklet {
     starts.push(measures.starts)
   }
 
-  Booklet { collection, rule: pages.rule_with(order.label()), opening, first_pages, starts, pieces }
+  Booklet {
+    collection,
+    rule: pages.rule_with(order.label(), order.title),
+    opening,
+    first_pages,
+    starts,
+    pieces,
+  }
 }
 
 // A puzzle's grid comes after its grade, its page references and a blank line.

@@ -4,7 +4,7 @@ import ./grid { Direction, Gate, Layout, Side }
 import ./levels { Level }
 import ./marks { Marks }
 import ./mixes { Mix }
-import ./orders { Week }
+import ./orders { Request, Week }
 import ./plain
 import ./plain_routes
 
@@ -325,4 +325,37 @@ test "a later week with an uneven mix keeps all of the rules" {
   set_time_limit(120s)
   week = Week { number: 3, used: Mix { shares: [8, 6, 0, 2, 0] } }
   check_order(Order { request: :weekly(Mix { shares: [4, 3, 0, 1, 0] }, week), seed: 7 }, 8)
+}
+
+test "each page has the title, and is otherwise as it would be" {
+  set_time_limit(120s)
+  mix = Mix { shares: [60, 1, 1, 1, 1] }
+  last_week = Request.weekly(mix, Week { number: 999, used: Mix {} })
+  (request, title, second_line) = each(
+    (
+      Request.even(5, :beginner, :expert),
+      "C Wing Puzzle Circle",
+      "================================================ C Wing Puzzle Circle ==",
+    ),
+    (
+      Request.mixed(mix),
+      `== Jo's  "{A}" \ B`,
+      `================================================== == Jo's  "{A}" \ B ==`,
+    ),
+    (last_week, "C", "== Week 999, seed 18446744073709551615 ============================ C =="),
+    (
+      last_week,
+      "Education Wing Puzzle Circle",
+      "== Week 999, seed 18446744073709551615 = Education Wing Puzzle Circle ==",
+    ),
+  )
+  order = Order { request, seed: u64.max_value() }
+  usual = pages_of(booklet_for(order))
+  titled = pages_of(booklet_for(Order { ..order, title }))
+  expect titled.size == usual.size
+  for at, page in titled {
+    end = page.find("TO PRINT THIS BOOKLET AGAIN") else page.size
+    expect page[0] == usual[at][0] and page[1] == second_line
+    expect page[2..end] == usual[at][2..end] and (at == 1 or page.size == usual[at].size)
+  }
 }

@@ -19,7 +19,7 @@ pub fn whole(order: Order) -> Section {
 fn sections(order: Order) -> [Section; 2] {
   claim result[0].fills(1) and result[1].fills(1 + result[0].page_count)
 
-  rule = pages.rule_with(order.label())
+  rule = pages.rule_with(order.label(), order.title)
   first = Section.new("MIRROR PUZZLES", rule, 1, [rules(), example()])
   help = [advice(), about_hints(), about_grades()] + about_copies(order)
   [first, Section.new("IF YOU GET STUCK", rule, 1 + first.page_count, help)]

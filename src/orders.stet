@@ -1,6 +1,7 @@
 // All that decides what a booklet says, and the command that asks for it.
 import ./levels { Level }
 import ./mixes { Count, Mix }
+import ./titles { Title }
 
 pub type WeekNumber = Int where 1 <= it <= 999
 
@@ -9,7 +10,7 @@ pub data Week { number: WeekNumber, used: Mix }
 
 pub type Request = even(count: Count, from: Level, to: Level) | mixed(Mix) | weekly(Mix, Week)
 
-pub data Order { request: Request, seed: u64 }
+pub data Order { request: Request, seed: u64, title: Title? = none }
 
 pub fn Order.mix(self) -> Mix {
   match @request {
@@ -30,7 +31,7 @@ pub fn Order.next_week(self) -> Order? {
 
   :weekly(mix, week) = @request else return none
   next = Week { number: try WeekNumber.of(week.number + 1), used: week.used.plus(mix) }
-  Order { request: :weekly(mix, next), seed: @seed }
+  Order { ..self, request: :weekly(mix, next) }
 }
 
 // Whether each order is the last one's next week, apart from its mix.

@@ -18,9 +18,10 @@ pub type Words = Text where it.bytes.all(byte => ' ' <= byte <= '~')
 // The second line of a page.
 pub type Rule = Words where it.size == width
 
-pub fn rule_with(label: Str?) -> Rule {
+pub fn rule_with(label: Str?, title: Str?) -> Rule {
   start = if label is some(words) { "== {words} =" } else { "" }
-  start.pad_end(width, '=')
+  end = if title is some(words) { " {words} ==" } else { "" }
+  start.pad_end(width - end.size, '=') + end
 }
 
 // Lines that have to stay on one page.

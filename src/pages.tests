@@ -13,7 +13,7 @@ fn plain_entries(heights: [(Height, List<Height>)]) -> List<plain_pages.Entry> {
 }
 
 fn section_of(entries: [plain_pages.Entry]) -> Section {
-  Section.new("Title", rule_with(none), 1, entries.map(entry => Entry {
+  Section.new("Title", rule_with(none, none), 1, entries.map(entry => Entry {
     heading: entry.heading,
     paragraphs: entry.paragraphs.map(lines => Paragraph.of(lines)),
   }))
@@ -49,8 +49,8 @@ test "an entry that runs on has its heading again" {
 }
 
 test "each section starts a page, and the numbers run on" {
-  text = Section.new("One", rule_with(none), 1, []).text
-    + Section.new("Two", rule_with(none), 2, []).text
+  text = Section.new("One", rule_with(none, none), 1, []).text
+    + Section.new("Two", rule_with(none, none), 2, []).text
   expect text.split('\x0c').map(page => page.lines()[0].words().list().join(" "))
     == ["One Page 1", "Two Page 2"]
 }
