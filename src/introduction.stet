@@ -7,6 +7,7 @@ import ./levels { Level }
 import ./orders { Order }
 import ./pages { Entry, Paragraph, Section }
 import ./puzzles { Puzzle }
+import ./titles
 import ./wording
 
 pub fn whole(order: Order) -> Section {
@@ -143,7 +144,9 @@ fn command(order: Order) -> Paragraph {
   options = order.options()
 
   // Booklets in this form were printed with no backslash, and their bytes mustn't change.
-  if order.request is :even(_, _, _) { return pages.wrap("  ", "mirrors {options.join(" ")}") }
+  if order.request is :even(_, _, _) and order.title is none {
+    return pages.wrap("  ", "mirrors {options.join(" ")}")
+  }
 
   continues = ` \`
   var lines = List<Text>(), line = "  mirrors"
@@ -155,6 +158,14 @@ fn command(order: Order) -> Paragraph {
       lines.push(line + continues)
       line = "    {option}"
     }
+  }
+
+  // A title with many apostrophes can outgrow its own line, but half of it can't. The second half
+  // isn't indented, since a shell would take a space for the end of the title.
+  if line.size > pages.width and order.title is some(title) {
+    half = title.size / 2
+    lines.push("    --title {titles.quoted(title[..half])}\\")
+    line = titles.quoted(title[half..])
   }
 
   Paragraph.of(lines + [line])

@@ -1,5 +1,7 @@
+import shlex
 import ./mixes { Mix }
 import ./orders { Request, Week }
+import ./titles { Title }
 
 const widest = Mix { shares: [100_000; 5] }
 
@@ -9,7 +11,8 @@ test "the rules and the example share the first page, and the advice fits on the
     Request.mixed(widest),
     Request.weekly(widest, Week { number: 998, used: widest }),
   )
-  longest = Order { request, seed: u64.max_value() }
+  title = each<Title?>(none, "'".repeat(28))
+  longest = Order { request, seed: u64.max_value(), title }
   expect sections(longest).map(section => section.page_count) == [1, 1]
 }
 
@@ -27,4 +30,54 @@ test "a command with -n is wrapped as it is in old booklets" {
   order = Order { request: :even(1000, :beginner, :beginner), seed: u64.max_value() }
   expect command(order).text
     == "  mirrors -n 1000 --from beginner --to beginner --seed\n  18446744073709551615\n"
+}
+
+test "a command ends with the title, and one with -n is then broken before an option" {
+  order = Order { request: :even(1, :easy, :easy), seed: 7, title: "Maths" }
+  expect command(order).text == "  mirrors -n 1 --from easy --to easy --seed 7 --title 'Maths'\n"
+  expect command(Order { ..order, title: "Jo's Puzzle Circle" }).text
+    == "  mirrors -n 1 --from easy --to easy --seed 7 \\\n    --title 'Jo'\\''s Puzzle Circle'\n"
+}
+
+test "a title is only quoted in halves if it's too long for its own line" {
+  order = Order { request: :mixed(widest), seed: 7, title: "'".repeat(10) + "a".repeat(18) }
+  apostrophe = `'\''`
+  expect command(order).text.lines()[1..]
+    == ["    --title '{apostrophe.repeat(10)}{"a".repeat(18)}'"]
+  expect command(Order { ..order, title: "'".repeat(11) + "a".repeat(17) }).text.lines()[1..]
+    == ["    --title '{apostrophe.repeat(11)}aaa'\\", "'{"a".repeat(14)}'"]
+}
+
+type TitleSize = Int where 1 <= it <= 28
+type Printable = u8 where ' ' <= it <= '~'
+
+// About half of the characters are apostrophes, and a space at either end becomes a backslash.
+fn title_from(size: TitleSize, drawn: [Printable?; 28]) -> Title {
+  var title = ""
+  for at, choice in drawn[..size] {
+    byte = choice else '\''
+    title.push(if byte == ' ' and (at == 0 or at == size - 1) { '\\' } else { byte })
+  }
+
+  title
+}
+
+test "a shell reads any title back from a command, after the usual options" (
+  size: TitleSize,
+  drawn: [Printable?; 28],
+  seed: u64,
+) {
+  request = each(
+    Request.even(10, :beginner, :expert),
+    Request.mixed(widest),
+    Request.weekly(widest, Week { number: 998, used: widest }),
+  )
+  (order, title) = (Order { request, seed }, title_from(size, drawn))
+  printed = command(Order { ..order, title }).text
+  usual = command(order).text.words().filter(word => word != `\`).map(word => "{word}")
+  expect shlex.split(printed) == usual + ["--title", title]
+
+  lines = printed.lines()
+  expect lines.all(line => line.size <= 72)
+  expect lines[..lines.size - 1].all(line => line.ends_with(`\`))
 }

@@ -59,9 +59,12 @@ pub fn Order.label(self) -> Text? { @week().map(week => "Week {week.number}, see
 // The options that print this booklet, each with its value.
 pub fn Order.options(self) -> List<Text> {
   seed = "--seed {@seed}"
-  match @request {
+  var options: List<Text> = match @request {
     :even(count, from, to) => ["-n {count}", "--from {from.name}", "--to {to.name}", seed]
     :mixed(mix) => ["--mix {mix}", seed]
     :weekly(mix, week) => ["--mix {mix}", seed, "--week {week.number}", "--used {week.used}"]
   }
+
+  if @title is some(title) { options.push("--title {titles.quoted(title)}") }
+  options
 }
