@@ -33,6 +33,7 @@ beam to try, where it can go, and what to write in) and the answers. Each part h
 | `--week` | Which booklet of a series this is, from 1 to 999. Every page names it | |
 | `--used` | How many of each level the earlier weeks took. Needs `--week` and `--seed` | zeros in week 1, and needed after |
 | `--part` | Any of `rules`, `puzzles`, `hints` and `answers`, with commas. Needs `--seed` | all |
+| `--title` | A name for the top right of every page | |
 
 | Level | Grid | Mirrors | Its hardest hints |
 |-|-|-|-|
@@ -54,6 +55,14 @@ command. Change the numbers after `--mix` as you like and keep the rest, and no 
     tmp/mirrors --mix 0,6,0,1,0 --seed 7 --week 2 --used 4,3,0,1,0 > week-2.txt
 
 With `--mix` or `--week`, a level's used and new puzzles may total 100,000 at most.
+
+A title goes at the right-hand end of every page's second line. It's 1 to 28 characters of plain
+ASCII (letters, digits, punctuation and spaces), with no space at either end. It works with all the
+other options, and page 2's commands end with it, so it carries on from week to week.
+
+    tmp/mirrors --mix 4,3,0,1,0 --seed 7 --week 1 --title 'C Wing Puzzle Circle' > week-1.txt
+
+    == Week 1, seed 7 ============================== C Wing Puzzle Circle ==
 
 It exits with 1 if it runs out of different puzzles (there are about 15,800 beginner ones), with 2
 for a wrong option, and with 3 if the booklet couldn't be written.

@@ -1,5 +1,5 @@
 // mirrors [[--count N] [--from LEVEL] [--to LEVEL] | --mix COUNTS] [--seed N]
-//   [--week N [--used COUNTS]] [--part NAMES]
+//   [--week N [--used COUNTS]] [--part NAMES] [--title TEXT]
 //
 // Sets a booklet of mirror puzzles, and prints it on standard output.
 import cli
@@ -18,7 +18,8 @@ fn main() -> u8 {
   given = Options.read() catch e { return cli.report(e) }
   request = given.request() catch e { return cli.report(e) }
   wanted = given.portions() catch e { return cli.report(e) }
-  order = Order { request, seed: given.seed else u64(Random.below(random_seeds)) }
+  title = given.chosen_title() catch e { return cli.report(e) }
+  order = Order { request, seed: given.seed else u64(Random.below(random_seeds)), title }
   puzzles = collection.gather(order) catch e {
     return io.report(
       1,

@@ -1,3 +1,4 @@
+import shlex
 import server/scenarios { run_command }
 
 fn with_tool(scene: fn()) { scenarios.run(main, autostart: false, scene) }
@@ -87,6 +88,19 @@ const misuses: List<(Text, Text)> = [
   ("--seed 7 --part rules,", "--part"),
   ("--seed 7 --part rules,hints,rules", "--part"),
   ("--seed 7 --part rules --part hints", "--part"),
+  ("--seed 7 --title 'Education Wing Puzzle Circles'", "--title"),
+  ("--seed 7 --title 'Café Puzzles'", "--title"),
+  ("--seed 7 --title ''", "--title"),
+  ("--seed 7 --title ' C Wing'", "--title"),
+  ("--seed 7 --title 'C Wing '", "--title"),
+  ("--seed 7 --title 'C\tWing'", "--title"),
+  ("--seed 7 --title 'C\nWing'", "--title"),
+  ("--seed 7 --title 'C\x7fWing'", "--title"),
+  ("--seed 7 --title", "--title"),
+  ("--seed 7 --title 'C Wing' --title 'D Wing'", "--title"),
+  ("--seed 7 --title=C --title C", "--title"),
+  ("--seed 7 --title --title --title C", "--title"),
+  ("--week 1 --title --title --week 1", "--week"),
 ]
 
 test "a misused option is named, and no booklet is printed" with scenarios {
@@ -100,7 +114,7 @@ test "a misused option is named, and no booklet is printed" with scenarios {
 // Returns the arguments of the command under this heading, as a shell would join its lines.
 fn command_under(heading: Str, booklet: Str) -> Text {
   rest = booklet.cut_text("{heading}\n  mirrors ").1 else panic("there's no such command")
-  rest.replace("\\\n", "").lines()[0].words().list().join(" ")
+  rest.replace("\\\n", "").lines()[0]
 }
 
 test "a week's page 2 ends with its own command and the next week's" with scenarios {
@@ -143,6 +157,37 @@ test "the command for printing a mix or a week again prints that very booklet" w
   })
 }
 
+test "a title is on every page, and in the commands for this week and the next" with scenarios {
+  title = each(
+    "C Wing Puzzle Circle",
+    "x",
+    "Jo's  circle",
+    `"$HOME" \ {1} #!*;`,
+    "'".repeat(28),
+    "-=C Wing=-",
+    "--",
+    "--help",
+    "--title",
+    "--week",
+    "--mix=1",
+  )
+  with_tool(() => {
+    first = run_command("--title {shlex.quote(title)} --mix 1,0,0,0,0 --week 1")
+    expect first.exit_code == 0 and run_command(command_under("AGAIN", first.stdout)) == first
+    next = run_command(command_under("NEXT WEEK'S BOOKLET", first.stdout))
+    for page in first.stdout.split('\x0c').list() + next.stdout.split('\x0c').list() {
+      expect page.lines()[1].ends_with("= {title} ==")
+    }
+  })
+}
+
+test "the older options take their last value" with scenarios {
+  with_tool(() => {
+    expect run_command("-n 5 --from hard --to hard --seed 1 -n 1 --from easy --to easy --seed 7")
+      == run_command("-n 1 --from easy --to easy --seed 7")
+  })
+}
+
 table part_named_by(first_word: Str) -> Str {
   "MIRROR" or "IF" => "rules"
   "PUZZLES"        => "puzzles"
@@ -153,7 +198,7 @@ table part_named_by(first_word: Str) -> Str {
 // Sixty puzzles take two pieces.
 test "any choice of parts prints exactly those pages of the whole booklet" with scenarios {
   set_time_limit(120s)
-  arguments = "--mix 60,0,0,0,0 --seed 7 --week 2 --used 3,0,0,0,0"
+  arguments = "--mix 60,0,0,0,0 --seed 7 --week 2 --used 3,0,0,0,0" + each("", " --title Maths")
   var choices: List<List<Text>> = [[]]
   for name in ["answers", "rules", "hints", "puzzles"] {
     choices += choices.map(names => names + [name])
@@ -172,7 +217,7 @@ test "any choice of parts prints exactly those pages of the whole booklet" with 
 test "the help explains every option" with scenarios {
   with_tool(() => {
     help = run_command("--help").stdout
-    for name in ["count", "from", "to", "seed", "mix", "week", "used", "part"] {
+    for name in ["count", "from", "to", "seed", "mix", "week", "used", "part", "title"] {
       expect help.lines().any(line => line.trim().trim_prefix("-n, ").starts_with("--{name} "))
     }
   })

@@ -4,6 +4,7 @@ import ./levels { Level }
 import ./mixes { Count, Mix }
 import ./orders { Request, Week, WeekNumber }
 import ./portions { Portion, Selection }
+import ./titles { Title }
 
 // Prints a booklet of hidden-mirror puzzles, with hints and answers.
 pub data Options {
@@ -24,6 +25,9 @@ pub data Options {
   // prints only some of rules, puzzles, hints and answers, as in rules,puzzles;
   // pages keep their numbers; needs --seed
   part: Selection?,
+  // a name for the top right of every page, as in 'C Wing'; page 2's commands keep it;
+  // 1 to 28 characters of plain ASCII, with no space at either end
+  title: cli.AnyText?,
 }
 
 pub Options is cli.Cli {
@@ -32,7 +36,8 @@ pub Options is cli.Cli {
   to as "--to",
   mix as "--mix COUNTS",
   used as "--used COUNTS",
-  part as "--part NAMES"
+  part as "--part NAMES",
+  title as "--title TEXT"
 }
 
 const most_of_a_level = 100_000
@@ -43,13 +48,22 @@ pub fn Options.read() -> Options {
   options = cli.read<Options>("mirrors")
 
   // cli can only refuse every repeat, and the other options have always taken their last value.
-  for name in ["--mix", "--week", "--used", "--part"] {
-    if Env.args().count(argument => argument.cut('=').0 == name) > 1 {
-      fail misuse("{name} was given twice")
-    }
+  for name in ["--mix", "--week", "--used", "--part", "--title"] {
+    if times_given(name) > 1 { fail misuse("{name} was given twice") }
   }
 
   options
+}
+
+// A title is the only value that can look like an option, and it isn't counted as one.
+fn times_given(name: Str) -> Int {
+  var times = 0, is_title = false
+  for argument in Env.args() {
+    if not is_title and argument.cut('=').0 == name { times += 1 }
+    is_title = not is_title and argument == "--title"
+  }
+
+  times
 }
 
 // Fails if the options don't go together.
@@ -80,6 +94,12 @@ pub fn Options.portions(self) -> List<Portion> {
   }
 
   selection.portions
+}
+
+pub fn Options.chosen_title(self) -> Title? {
+  given = try @title
+  Title.of(given.text())
+    else fail misuse("--title must be 1 to 28 plain ASCII characters, with no space at either end")
 }
 
 fn Options.chosen_week(self) -> Week? {

@@ -29,12 +29,35 @@ pinned "1750470685 7680" --mix 1,0,1,0,0 --seed 7 --week 2 --used 2,2,1,0,0
 pinned "46609188 778" --mix 1,0,0,0,0 --seed 1 --week 999 --used 15863,0,0,0,0 \
   --part puzzles,answers
 
+# And so do titles.
+pinned "3996536787 5484" --mix 1,0,0,0,0 --seed 7 --title 'C Wing'
+pinned "4005654289 4994" --mix 1,0,1,0,0 --seed 7 --week 2 --used 2,2,1,0,0 \
+  --part rules,puzzles --title 'C Wing Puzzle Circle'
+pinned "2914154845 3817" -n 1 --from easy --to easy --seed 7 --part rules,answers --title Maths
+pinned "3014196536 1540" --mix 0,1,0,0,0 --seed 18446744073709551615 --week 999 --used 0,5,0,0,0 \
+  --part hints,answers --title 'Education Wing Puzzle Circle'
+
 # A command that's broken over lines runs in a shell as it's printed.
 mirrors() { "$PROGRAM" "$@"; }
 mirrors -n 2 --seed 18446744073709551615 --week 10 --used 10,99999,100000,0,0 > week.txt
 sed -n '/^TO PRINT THIS BOOKLET AGAIN/,/^$/p' week.txt | sed 1d > again.sh
 grep -q ' \\$' again.sh
 . ./again.sh | cmp - week.txt
+
+# So does one with a title, whatever a shell would make of its characters.
+for title in "Jo's  Puzzle Circle" '-$HOME `id` "*" \ ; # !' "'a'b'c'd'e'f'\\ g'h'i'j'k'l''"; do
+  mirrors --title "$title" > titled.txt
+  sed -n '/^TO PRINT THIS BOOKLET AGAIN/,/Page 3$/p' titled.txt | sed '1d; $d' > again.sh
+  . ./again.sh | cmp - titled.txt
+  test "$(grep -cF -e "= $title ==" titled.txt)" -eq "$(grep -c ' Page [0-9]*$' titled.txt)"
+done
+
+# A title that isn't even UTF-8 is refused.
+code=0
+mirrors --title "$(printf 'Caf\351')" > refused.txt 2> error.txt || code=$?
+test "$code" -eq 2
+test ! -s refused.txt
+grep -q -e --title error.txt
 
 # A seed gives the same booklet on one core as on all of them.
 if command -v taskset > /dev/null; then
