@@ -104,9 +104,13 @@ panic, is only tested.
   and nothing runs off a page of 72 columns and 60 lines. The puzzles, each stage of hints and the
   answers each begin a new page, and have an entry for every puzzle. The page number that's worked
   out for a reference is that of a page with the entry's heading (`Booklet` in src/booklet.stet).
+- **A title isn't cut or altered.** The line that's made for the top of the pages is 72 columns wide,
+  ends with the whole title and keeps the whole week and seed (`rule_with` in src/pages.stet). The
+  next week is given the same title (`Order.next_week` in src/orders.stet). Reading the title from
+  the command line, and putting that line on every page, is only tested.
 
 The proofs stop at the words and drawings. They say where each line lands, but apart from the
-entries' headings, not what it says.
+entries' headings and the title's line, not what it says.
 
 ## What's checked on every run
 The code that chooses layouts, gives them their clues and plans their hints isn't proved. It only
@@ -130,6 +134,8 @@ paragraph that's taller than a page.
 - That a part's pages are exactly those of the whole booklet, for every choice of parts.
 - That the commands on page 2 print the same booklet and the next week's, that a seed's list is what
   `-n` gives and ties keep its order, and that wrong options are refused.
+- That every page shows the title, that a title changes no puzzle, hint, answer or page number, and
+  that a shell reads it back from page 2's commands.
 - That a hint lists no route twice, crosses out every route that would block the other beam, and
   settles all that the rest agree on.
 - That trials are counted rightly, and that a puzzle's printed level and difficulty are those of its

@@ -28,6 +28,7 @@ pub fn Order.used(self) -> Mix { @week()?.used else Mix {} }
 // Returns none after the last week, and for a booklet that isn't one of a series.
 pub fn Order.next_week(self) -> Order? {
   claim (result is not none) == (@week() is some(this) and this.number < 999)
+  claim if result is some(next) { next.title == @title }
 
   :weekly(mix, week) = @request else return none
   next = Week { number: try WeekNumber.of(week.number + 1), used: week.used.plus(mix) }

@@ -19,6 +19,15 @@ pub type Words = Text where it.bytes.all(byte => ' ' <= byte <= '~')
 pub type Rule = Words where it.size == width
 
 pub fn rule_with(label: Str?, title: Str?) -> Rule {
+  // Neither is cut short or written over to make room for the other.
+  claim if label is some(words) {
+    result.bytes.starts_with("== ".bytes + words.bytes + " =".bytes)
+  }
+
+  claim if title is some(words) {
+    result.bytes.ends_with(" ".bytes + words.bytes + " ==".bytes)
+  }
+
   start = if label is some(words) { "== {words} =" } else { "" }
   end = if title is some(words) { " {words} ==" } else { "" }
   start.pad_end(width - end.size, '=') + end
