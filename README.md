@@ -104,10 +104,10 @@ panic, is only tested.
   and nothing runs off a page of 72 columns and 60 lines. The puzzles, each stage of hints and the
   answers each begin a new page, and have an entry for every puzzle. The page number that's worked
   out for a reference is that of a page with the entry's heading (`Booklet` in src/booklet.stet).
-- **A title isn't cut or altered.** The line that's made for the top of the pages is 72 columns wide,
-  ends with the whole title and keeps the whole week and seed (`rule_with` in src/pages.stet). The
-  next week is given the same title (`Order.next_week` in src/orders.stet). Reading the title from
-  the command line, and putting that line on every page, is only tested.
+- **A title isn't cut or altered.** The line that's made for the top of the pages ends with the
+  whole title, and keeps the whole week and seed (`rule_with` in src/pages.stet). The next week is
+  given the same title (`Order.next_week` in src/orders.stet). Reading the title from the command
+  line, that the longest one fits, and putting that line on every page are only tested.
 
 The proofs stop at the words and drawings. They say where each line lands, but apart from the
 entries' headings and the title's line, not what it says.
