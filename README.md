@@ -74,43 +74,43 @@ booklet is written as it's made, once all of the puzzles have been found. A week
 puzzles again in order to pass over them, which takes about 10 s with every level at its limit.
 
 ## What's proved
-The claims rest on two short models, which share no functions with the program: src/rules.stet
-follows a beam a square at a time, and src/paper.stet prints text a byte at a time. They take a
-hint's method and trials, and a puzzle's level and difficulty, from the program itself, and so too
-what a seed's tries find. They cover the calls that return. That the command finishes, and doesn't
-panic, is only tested.
+The proofs are about the puzzles, hints and pages that the program works out. They stop at the words
+and drawings: they say where each line lands, but apart from headings such as "PUZZLE 3", not what
+it says. So these are only tested: that the printed clues, hints, answers and page numbers are the
+ones that were worked out, that the options are read rightly, and that the command finishes without
+a panic.
 
-- **One answer.** A puzzle's answer fits its clues, and no other arrangement of mirrors does. That
-  includes how a mirror turns a beam, the scans along its whole path, and that it runs the same
-  from either end (`Puzzle` in src/puzzles.stet).
-- **Every hint follows.** What a hint settles is so in every arrangement that has the earlier hints'
-  marks and fits the one or two beams that it names. Together, the hints settle every square. A
+- **One answer.** A puzzle's answer fits its clues, and no other arrangement of mirrors does,
+  whichever end of a beam you start from (`Puzzle` in src/puzzles.stet).
+- **Every hint follows.** What a hint tells you to write in is forced by the earlier hints' mirrors
+  and dots, and the one or two beams that it names. Together, the hints settle every square. A
   hint's list of routes misses none and has none that's impossible, and a route is only crossed out
   if it would leave the other beam none (`Puzzle`, and `work_out` in src/hints.stet).
-- **Hints keep to their level.** None has a harder method, more routes or a higher count of trials
-  than src/levels.stet allows (`try_to_set` in src/puzzles.stet, with `work_out` for the trials).
-- **No rotations or reflections.** Among the puzzles that are gathered for a booklet, neither the
-  clues nor the answer of one are a rotation or a reflection of another's. The difficulty number
-  never falls, and there are as many as were asked for, unless the command gives up
-  (src/collection.stet).
-- **No puzzle comes twice in a series.** A week's puzzles are among the next ones of its seed's
-  lists, after those that are used. If each week has the seed and the used counts that the last one
-  worked out for it, then whatever the mixes, no puzzle or answer is a rotation or a reflection of
-  an earlier week's (`gather` and `none_comes_twice` in src/collection.stet). Writing those numbers
-  on page 2, and reading them from the command line, is only tested.
-- **Nothing changes in storage.** Clues and hints are read from a puzzle's script as they went in,
-  and each route as the squares where its beam bounces (`Script.new` in src/scripts.stet).
-- **Pages are printed as they were measured.** Taken in order, a booklet's pieces are plain ASCII,
-  and nothing runs off a page of 72 columns and 60 lines. The puzzles, each stage of hints and the
-  answers each begin a new page, and have an entry for every puzzle. The page number that's worked
-  out for a reference is that of a page with the entry's heading (`Booklet` in src/booklet.stet).
-- **A title isn't cut or altered.** The line that's made for the top of the pages ends with the
-  whole title, and keeps the whole week and seed (`rule_with` in src/pages.stet). The next week is
-  given the same title (`Order.next_week` in src/orders.stet). Reading the title from the command
-  line, that the longest one fits, and putting that line on every page are only tested.
+- **Hints keep to their level.** None takes a harder method, more routes or more trials than
+  src/levels.stet allows. A trial is a mirror that's pencilled in while looking for routes
+  (`try_to_set` in src/puzzles.stet, and `work_out`).
+- **No rotations or reflections.** In a booklet, neither the clues nor the answer of one puzzle are
+  a rotation or a reflection of another's (src/collection.stet).
+- **Rising difficulty.** The difficulty number never falls, and there are as many puzzles as were
+  asked for, unless the command gives up (src/collection.stet).
+- **No puzzle comes twice in a series.** If each week has the seed and the `--used` counts that the
+  last one worked out for it, then whatever the mixes, no puzzle or answer is an earlier week's,
+  even rotated or reflected (`gather` and `none_comes_twice` in src/collection.stet).
+- **Nothing changes in memory.** Clues and hints are packed small until they're printed, and come
+  out as they went in (`Script.new` in src/scripts.stet).
+- **Pages fit, and references are right.** A whole booklet is plain ASCII, and nothing runs off a
+  page of 72 columns and 60 lines. The puzzles, each stage of hints and the answers each begin a new
+  page, and have an entry for every puzzle. The page that's worked out for a puzzle's hints or
+  answer has that puzzle's heading (`Booklet` in src/booklet.stet).
+- **A title isn't cut to fit.** The line that's made for the top of the pages keeps the whole title,
+  and the whole week and seed (`rule_with` in src/pages.stet). The next week is given the same title
+  (`Order.next_week` in src/orders.stet). That every page shows your title exactly as you gave it,
+  even the longest, is only tested.
 
-The proofs stop at the words and drawings. They say where each line lands, but apart from the
-entries' headings and the title's line, not what it says.
+The claims are stated in two short models, which share no functions with the program: src/rules.stet
+follows a beam a square at a time, and src/paper.stet prints text a byte at a time. A hint's method
+and trials, a puzzle's level and difficulty, and the puzzles that a seed gives have no model, so the
+claims take the program's word for them.
 
 ## What's checked on every run
 The code that chooses layouts, gives them their clues and plans their hints isn't proved. It only
@@ -130,7 +130,8 @@ paragraph that's taller than a page.
   the page numbers as they're written. Tests read whole booklets as a solver would. They follow the
   page references, redo each hint with plain square-by-square rules, check each route that's listed
   or crossed out, and compare the result with the printed answer.
-- That the pieces, which are made on several cores, are written out once each and in order.
+- That the pages, which are made on several cores, are written out once each and in order.
+- That `-n` is shared evenly among the levels.
 - That a part's pages are exactly those of the whole booklet, for every choice of parts.
 - That the commands on page 2 print the same booklet and the next week's, that a seed's list is what
   `-n` gives and ties keep its order, and that wrong options are refused.
