@@ -40,3 +40,42 @@ These follow README.md and NOTES.md, but could hurt a user. The worst is first.
 6. **Different seeds can share a puzzle.** With `--mix 4,3,0,1,0`, seeds 1 to 52 gave two repeats, up
    to rotation or reflection: a beginner puzzle in seeds 21 and 34, and one in 35 and 50. `--week`
    avoids this.
+
+## 2027-01-08, at f178b47: a second look, and no bug found
+
+### What was tried
+This went where the review above didn't.
+- A separate solver recounted the difficulty of 55,000 printed puzzles, 11,000 at each level. Every
+  number, level and count of mirrors was right, and every hint kept to its level's limits. Labels
+  with two digits came up in 1,141 of them. None of 2,000 Hard and Expert puzzles showed a beam that
+  hints within those limits could do without.
+- 3,000 random commands gave the same bytes as a build from before weeks (04b2aaf) or before titles
+  (37068b9). 50,000 puzzles take 0.7 s in all three. The 16 given cases have the right output and
+  exit code. One to four cores, a `--dev` build and valgrind's emulated processor change no byte.
+- 480 random `--mix` and `--used` pairs matched lists that were rebuilt from `-n 1`, `-n 2` and so
+  on, ties included. For 40 seeds, a week could take the last beginner puzzle, one more exited
+  with 1, and a week with no beginner puzzles still printed. Those lists had 15,854 to 15,874.
+- 100 runs at once with no `--seed` got 100 seeds, and each seed reprinted its booklet. Seeds that
+  differ by one bit shared none of about 20,000 Medium, Hard and Expert puzzles.
+- 400 titles full of `!` and quotes came back from page 2 in an interactive bash. 30 more command
+  lines, with `--title=`, `--` and odd numbers, were taken or refused rightly.
+- A terminal, a file opened to append, and a non-blocking pipe with a stop and a resume all got the
+  whole booklet. A file that's cut one byte short exits with 3. SIGINT, SIGTERM and SIGHUP end the
+  search or the writing at once, and never with exit code 0.
+- A million titled Expert puzzles took about a minute, checking included, and 500 MB. All 2,458,311
+  pages were numbered in order, had the title and kept to 72 columns.
+
+### For the owner to decide
+1. **Without `--week`, only page 2 names the seed.** `--seed 7 --title 'C Wing' --part answers` and
+   the same with `--seed 8` have the same second line, and different answers. A tutor who has only
+   loose puzzle pages can't tell which answers are theirs, or print them again. Naming the seed
+   would change old booklets' bytes, but README.md could advise `--week 1` for single booklets too.
+2. **Page 2's commands need `mirrors` on the PATH.** README.md builds and runs `tmp/mirrors`, and
+   doesn't say to install it. Someone who follows it and pastes next week's command gets
+   "mirrors: not found".
+
+### On the earlier points
+The ticket for weekly booklets (6d1a0f4) already settled points 2 and 4 above: parts needn't begin a
+new sheet, and a puzzle is graded by its printed hints. Point 4 also holds when the pencil work is
+limited. Of the 1,000 Hard puzzles in `--mix 0,0,0,1000,0 --seed 7`, 67 can be solved within Medium's
+limits, as can puzzle 7 of `--seed 7` and of `--seed 8`. None of 1,000 Expert ones can.
