@@ -144,6 +144,19 @@ test "week 999 has no next week" with scenarios {
   })
 }
 
+test "week 1's command with only the week changed warns that its puzzles come again"
+    with scenarios {
+  with_tool(() => {
+    first = run_command("--mix 4,3,0,1,0 --seed 7 --week 1 --used 0,0,0,0,0 --part answers")
+    second = run_command("--mix 4,3,0,1,0 --seed 7 --week 2 --used 0,0,0,0,0 --part answers")
+    expect first.exit_code == 0 and first.stderr == ""
+    expect second.exit_code == 0 and second.stdout == first.stdout.replace("Week 1,", "Week 2,")
+    for words in ["--used", "start again from week 1's", "next week on last week's page 2"] {
+      expect second.stderr.contains(words)
+    }
+  })
+}
+
 test "the command for printing a mix or a week again prints that very booklet" with scenarios {
   arguments = each(
     "--mix 0,2,0,1,0",
