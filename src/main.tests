@@ -1,5 +1,8 @@
 import shlex
 import server/scenarios { run_command }
+import ./levels { Level }
+import ./mixes { Mix }
+import ./orders { WeekNumber }
 
 fn with_tool(scene: fn()) { scenarios.run(main, autostart: false, scene) }
 
@@ -153,6 +156,44 @@ test "week 1's command with only the week changed warns that its puzzles come ag
     expect second.exit_code == 0 and second.stdout == first.stdout.replace("Week 1,", "Week 2,")
     for words in ["--used", "start again from week 1's", "next week on last week's page 2"] {
       expect second.stderr.contains(words)
+    }
+  })
+}
+
+fn one_puzzle_of(level: Level) -> Mix {
+  var mix = Mix {}
+  mix.shares[Int(level)] = 1
+  mix
+}
+
+test "a later week that counts nothing as used warns in one line, and no other booklet does" (
+  drawn_week: WeekNumber,
+  seed: u64,
+  used_level: Level,
+  portion: Portion?,
+  is_mixed: Bool,
+  is_titled: Bool,
+) with scenarios {
+  set_time_limit(120s)
+  var arguments = "--seed {seed} " + if is_mixed { "--mix 0,1,0,0,0" } else { "-n 1" }
+  if portion is some(only) { arguments += " --part {only.name}" }
+  if is_titled { arguments += " --title Maths" }
+  with_tool(() => {
+    for rest in ["", "--week 1"] {
+      result = run_command("{arguments} {rest}")
+      expect result.exit_code == 0 and result.stderr == ""
+    }
+
+    for week in [1, drawn_week] {
+      for used in [Mix {}, one_puzzle_of(used_level)] {
+        result = run_command("{arguments} --week {week} --used {used}")
+        expect result.exit_code == 0 and not result.stdout.contains("mirrors:")
+        if week > 1 and "{used}" == "0,0,0,0,0" {
+          expect result.stderr.lines().size == 1 and result.stderr.contains("--used")
+        } else {
+          expect result.stderr == ""
+        }
+      }
     }
   })
 }
