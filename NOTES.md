@@ -26,6 +26,7 @@
 10. A seed and options give the same booklet, byte for byte, in every version.
 11. Every page of a titled booklet shows the title exactly as it was given.
 12. A title changes no puzzle, hint, answer or page number.
+13. A warning never lands in a booklet: it goes to standard error alone.
 
 ## Other rules
 - A puzzle's difficulty is the total effort of its hints. A hint costs 1, 5 or 15 by its method, and
@@ -46,6 +47,9 @@
   takes nothing from can't run out, but the limit of 100,000 still applies to its `--used`.
 - Each part begins a new page, and needn't begin a new sheet.
 - Week 1 may be given a `--used` that isn't all zeros.
+- The warning about a `--used` of all zeros comes just before the booklet is written, so a command
+  that's refused or runs out gives only its error. No other command that succeeds writes to
+  standard error.
 - Every week but 999 gives next week's command, even if the same mix would then run out or pass the
   limit, since the mix can be changed.
 - Giving `--mix`, `--week`, `--used`, `--part` or `--title` twice exits with 2, and names it. Any

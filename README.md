@@ -54,6 +54,11 @@ command. Change the numbers after `--mix` as you like and keep the rest, and no 
     tmp/mirrors --mix 4,3,0,1,0 --seed 7 --week 1 --part hints,answers > tutor.txt
     tmp/mirrors --mix 0,6,0,1,0 --seed 7 --week 2 --used 4,3,0,1,0 > week-2.txt
 
+Changing only `--week` never gives new puzzles, because it's `--used` that moves a series on. After
+week 1, a `--used` of all zeros gets a line of warning on standard error, and the booklet is still
+printed, since a series may begin at any week. Only all zeros is warned of: the program keeps no
+record of earlier weeks, so other wrong counts can repeat puzzles without a word.
+
 With `--mix` or `--week`, a level's used and new puzzles may total 100,000 at most.
 
 A title goes at the right-hand end of every page's second line. It's 1 to 28 characters of plain
@@ -135,6 +140,8 @@ paragraph that's taller than a page.
 - That a part's pages are exactly those of the whole booklet, for every choice of parts.
 - That the commands on page 2 print the same booklet and the next week's, that a seed's list is what
   `-n` gives and ties keep its order, and that wrong options are refused.
+- That a later week with a `--used` of all zeros is warned of, that no other booklet is, and that
+  the warning stays out of the booklet.
 - That every page shows the title, that a title changes no puzzle, hint, answer or page number, and
   that a shell reads it back from page 2's commands.
 - That a hint lists no route twice, crosses out every route that would block the other beam, and

@@ -27,6 +27,13 @@ fn main() -> u8 {
     )
   }
 
+  // It isn't refused, since a tutor may begin a series at any week.
+  if order.starts_again() {
+    Log.line(
+      "mirrors: warning: --used is all zeros, so the puzzles start again from week 1's; for new ones, run the command for next week on last week's page 2"
+    )
+  }
+
   print(Booklet(puzzles, order), wanted) catch e {
     return io.report(3, "mirrors: the booklet is incomplete: {e}")
   }

@@ -25,6 +25,11 @@ pub fn Order.week(self) -> Week? {
 
 pub fn Order.used(self) -> Mix { @week()?.used else Mix {} }
 
+// Whether a later week takes its puzzles from the top of the seed's lists, as week 1 does.
+pub fn Order.starts_again(self) -> Bool {
+  @week() is some(week) and week.number > 1 and week.used == Mix {}
+}
+
 // Returns none after the last week, and for a booklet that isn't one of a series.
 pub fn Order.next_week(self) -> Order? {
   claim (result is not none) == (@week() is some(this) and this.number < 999)

@@ -37,6 +37,22 @@ pinned "2914154845 3817" -n 1 --from easy --to easy --seed 7 --part rules,answer
 pinned "3014196536 1540" --mix 0,1,0,0,0 --seed 18446744073709551615 --week 999 --used 0,5,0,0,0 \
   --part hints,answers --title 'Education Wing Puzzle Circle'
 
+# A later week with nothing used is warned of, and its booklet is left as it is.
+warned() {
+  pinned "$@" 2> warning.txt
+  test "$(wc -l < warning.txt)" -eq 1
+  grep -q '^mirrors: warning: --used ' warning.txt
+
+  # The booklet is the same if the warning has nowhere to go.
+  pinned "$@" 2>&-
+  if test -w /dev/full; then pinned "$@" 2> /dev/full; fi
+}
+warned "2411954426 1055" --mix 4,3,0,1,0 --seed 7 --week 2 --used 0,0,0,0,0 --part answers
+warned "1756300974 5689" -n 1 --seed 7 --week 14 --used 0,0,0,0,0 --title 'C Wing'
+pinned "3940886120 221" --mix 1,0,0,0,0 --seed 7 --week 1 --used 0,0,0,0,0 --part answers \
+  2> warning.txt
+test ! -s warning.txt
+
 # A command that's broken over lines runs in a shell as it's printed.
 mirrors() { "$PROGRAM" "$@"; }
 mirrors -n 2 --seed 18446744073709551615 --week 10 --used 10,99999,100000,0,0 > week.txt
