@@ -26,10 +26,15 @@ test "a command is broken before an option, and only if it's too long" {
     and full_line.size == 72 + 1
 }
 
-test "a command with -n is wrapped as it is in old booklets" {
-  order = Order { request: :even(1000, :beginner, :beginner), seed: u64.max_value() }
+test "a command with -n is broken in the same way" {
+  full_line = Order { request: :even(10, :beginner, :beginner), seed: 1234567890123456789 }
+  expect command(full_line).text
+    == "  mirrors -n 10 --from beginner --to beginner --seed 1234567890123456789\n"
+
+  count = each(10, 100, 1000)
+  order = Order { request: :even(count, :beginner, :beginner), seed: u64.max_value() }
   expect command(order).text
-    == "  mirrors -n 1000 --from beginner --to beginner --seed\n  18446744073709551615\n"
+    == "  mirrors -n {count} --from beginner --to beginner \\\n    --seed 18446744073709551615\n"
 }
 
 test "a command ends with the title, and one with -n is then broken before an option" {
