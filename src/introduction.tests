@@ -1,6 +1,9 @@
+import arrays
+import cli
 import shlex
-import ./mixes { Mix }
-import ./orders { Request, Week }
+import ./mixes { Count, Mix }
+import ./options { Options }
+import ./orders { Request, Week, WeekNumber }
 import ./titles { Title }
 
 const widest = Mix { shares: [100_000; 5] }
@@ -85,4 +88,63 @@ test "a shell reads any title back from a command, after the usual options" (
   lines = printed.lines()
   expect lines.all(line => line.size <= 72)
   expect lines[..lines.size - 1].all(line => line.ends_with(`\`))
+}
+
+// Returns the words of each command. As in a shell, only a backslash carries one over a line's end.
+fn commands_in(text: Str) -> List<List<Text>> {
+  text.replace("\\\n", "")
+    .lines()
+    .filter(line => line.starts_with("  mirrors "))
+    .map(line => { shlex.split(line) else panic("a quote is left open") })
+}
+
+fn order_asked_by(words: [Text]) -> Order? {
+  given = cli.parse<Options>("mirrors", words[1..].map(word => word[..]))
+  Order { request: given.request(), seed: try given.seed, title: given.chosen_title() }
+}
+
+// Three of these are within a level's limit, so next week's command isn't refused.
+type Third = Int where 0 <= it <= 33_333
+
+fn mix_of(shares: [Third; 5]) -> Mix { Mix { shares: arrays.map(shares, share => share) } }
+
+test "each command on page 2 asks for the booklet that it promises, on one line if it fits" (
+  count: Count,
+  levels: [Level; 2],
+  shares: [Third; 5],
+  used: [Third; 5],
+  number: WeekNumber,
+  size: TitleSize,
+  drawn: [Printable?; 28],
+) {
+  set_time_limit(120s)
+  rising = levels.sorted_by(level => Int(level))
+  var mix = mix_of(shares)
+  if mix == Mix {} { mix.shares[0] = 1 }
+  requests = [
+    Request.even(count, rising[0], rising[1]),
+    Request.mixed(mix),
+    Request.weekly(mix, Week { number, used: mix_of(used) }),
+  ]
+  title = each<Title?>(none, title_from(size, drawn))
+
+  // Seeds of every length move the end of the line across the margin a column at a time.
+  var seed = u64.max_value()
+  while seed > 0 {
+    for request in requests {
+      order = Order { request, seed, title }
+      var promised: List<Order> = [order]
+      if order.next_week() is some(next) { promised.push(next) }
+      page = sections(order)[1].text
+      commands = commands_in(page)
+      expect commands.size == promised.size
+      for at, words in commands {
+        expect order_asked_by(words) == promised[at]
+        line = "  mirrors {promised[at].options().join(" ")}"
+        expect page.lines().has(line) == (line.size <= 72)
+      }
+    }
+
+    seed /= 10
+  }
 }
