@@ -22,8 +22,10 @@
 7. If each week is printed by the last week's command, with any mix, no puzzle comes twice, even
    rotated or reflected.
 8. A part's pages are exactly those of the whole booklet.
-9. The command for printing a booklet again prints that very booklet.
-10. A seed and options give the same booklet, byte for byte, in every version.
+9. Every command on page 2 runs in a shell exactly as printed, and prints the booklet that it
+   promises, unless next week's runs out or passes the limit.
+10. A seed and options give the same booklet, byte for byte, in every version. The owner's one
+    exception is the two lines of a command that an earlier version broke with no `\`.
 11. Every page of a titled booklet shows the title exactly as it was given.
 12. A title changes no puzzle, hint, answer or page number.
 13. A warning never lands in a booklet: it goes to standard error alone.
@@ -55,9 +57,8 @@
 - Giving `--mix`, `--week`, `--used`, `--part` or `--title` twice exits with 2, and names it. Any
   other option that's repeated takes its last value.
 - The argument after `--title` is the title, even if it begins with a dash or is an option's name.
-- A printed command with `--mix` or `--title` that's too long for its line is broken before an
-  option, with ` \`. One with `-n` and no title is wrapped at a space with no `\`, as rule 10
-  requires, and is typed as one line.
+- A printed command that fits in 72 columns stays on one line. A longer one is broken before an
+  option, with ` \`.
 - Each command on page 2 ends with the title in single quotes, where an apostrophe is written `'\''`.
   If that's too long for a line of its own, which takes at least 11 apostrophes, the title is quoted
   in two halves. A `\` joins them, and the second isn't indented.

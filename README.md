@@ -138,8 +138,9 @@ paragraph that's taller than a page.
 - That the pages, which are made on several cores, are written out once each and in order.
 - That `-n` is shared evenly among the levels.
 - That a part's pages are exactly those of the whole booklet, for every choice of parts.
-- That the commands on page 2 print the same booklet and the next week's, that a seed's list is what
-  `-n` gives and ties keep its order, and that wrong options are refused.
+- That the commands on page 2 run in a shell as printed, and give the same booklet and the next
+  week's.
+- That a seed's list is what `-n` gives and ties keep its order, and that wrong options are refused.
 - That a later week with a `--used` of all zeros is warned of, that no other booklet is, and that
   the warning stays out of the booklet.
 - That every page shows the title, that a title changes no puzzle, hint, answer or page number, and

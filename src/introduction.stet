@@ -142,12 +142,6 @@ fn about_copies(order: Order) -> List<Entry> {
 // A long command is broken before an option, so that it runs as printed.
 fn command(order: Order) -> Paragraph {
   options = order.options()
-
-  // Booklets in this form were printed with no backslash, and their bytes mustn't change.
-  if order.request is :even(_, _, _) and order.title is none {
-    return pages.wrap("  ", "mirrors {options.join(" ")}")
-  }
-
   continues = ` \`
   var lines = List<Text>(), line = "  mirrors"
   for at, option in options {

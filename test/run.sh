@@ -60,6 +60,14 @@ sed -n '/^TO PRINT THIS BOOKLET AGAIN/,/^$/p' week.txt | sed 1d > again.sh
 grep -q ' \\$' again.sh
 . ./again.sh | cmp - week.txt
 
+# So does one with -n. The second of these just fits on its line, and the third is a column over.
+pinned "1470787477 3589" -n 100 --to beginner --seed 18446744073709551615 --part rules
+pinned "1710245499 3581" -n 10 --to beginner --seed 1234567890123456789 --part rules
+pinned "167520469 4633" -n 10 --to beginner --seed 12345678901234567890 --part rules,answers
+mirrors -n 100 --to beginner --seed 18446744073709551615 > long.txt
+sed -n '/^TO PRINT THIS BOOKLET AGAIN/,/Page 3$/p' long.txt | sed '1d; $d' > again.sh
+. ./again.sh | cmp - long.txt
+
 # So does one with a title, whatever a shell would make of its characters.
 for title in "Jo's  Puzzle Circle" '-$HOME `id` "*" \ ; # !' "'a'b'c'd'e'f'\\ g'h'i'j'k'l''"; do
   mirrors --title "$title" > titled.txt
