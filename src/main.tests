@@ -276,3 +276,10 @@ test "the help explains every option" with scenarios {
     }
   })
 }
+
+test "the help says when parts belong together" with scenarios {
+  with_tool(() => {
+    help = run_command("--help").stdout
+    expect help.contains("parts belong together only if all the other options are the same")
+  })
+}
