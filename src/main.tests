@@ -249,6 +249,10 @@ table part_named_by(first_word: Str) -> Str {
   else             => "hints"
 }
 
+fn pages_of(booklet: Str, names: [Text]) -> Text {
+  booklet.split('\x0c').filter(page => names.has(part_named_by(page.cut(' ').0))).join("\x0c")
+}
+
 // Sixty puzzles take two pieces.
 test "any choice of parts prints exactly those pages of the whole booklet" with scenarios {
   set_time_limit(120s)
@@ -261,10 +265,34 @@ test "any choice of parts prints exactly those pages of the whole booklet" with 
   with_tool(() => {
     whole = run_command(arguments).stdout
     for names in choices[1..] {
-      expected = whole.split('\x0c').filter(page => names.has(part_named_by(page.cut(' ').0)))
       result = run_command("{arguments} --part {names.join(",")}")
-      expect result.exit_code == 0 and result.stdout == expected.join("\x0c")
+      expect result.exit_code == 0 and result.stdout == pages_of(whole, names)
     }
+  })
+}
+
+test "page 2's command with --part added prints that booklet's own pages" (
+  seed: u64?,
+  level: Level,
+  portion: Portion,
+  is_mixed: Bool,
+  is_titled: Bool,
+  week: WeekNumber?,
+) with scenarios {
+  set_time_limit(120s)
+  var arguments = if is_mixed { "--mix {one_puzzle_of(level)}" } else { "-n 2 --to {level.name}" }
+  if is_titled { arguments += ` --title "Jo's Puzzle Circle"` }
+  if seed is some(given) {
+    arguments += " --seed {given}"
+    if week is some(number) { arguments += " --week {number} --used 2,1,1,0,0" }
+  } else if week is not none {
+    arguments += " --week 1"
+  }
+
+  with_tool(() => {
+    whole = run_command(arguments).stdout
+    result = run_command("{command_under("AGAIN", whole)} --part {portion.name}")
+    expect result.exit_code == 0 and result.stdout == pages_of(whole, [portion.name])
   })
 }
 
