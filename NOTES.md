@@ -21,7 +21,7 @@
    page references are right.
 7. If each week is printed by the last week's command, with any mix, no puzzle comes twice, even
    rotated or reflected.
-8. A part's pages are exactly those of the whole booklet.
+8. A part's pages are exactly those of the whole booklet with the same other options.
 9. Every command on page 2 runs in a shell exactly as printed, and prints the booklet that it
    promises, unless next week's runs out or passes the limit.
 10. A seed and options give the same booklet, byte for byte, in every version. The owner's one

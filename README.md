@@ -61,6 +61,14 @@ record of earlier weeks, so other wrong counts can repeat puzzles without a word
 
 With `--mix` or `--week`, a level's used and new puzzles may total 100,000 at most.
 
+Parts belong together only if all the other options are the same. With another mix, the pages still
+say "Week 1, seed 7", but the answers can be to other puzzles. The safe way is to keep page 2, which
+is in `rules`, and add `--part` to the end of its command for printing the booklet again:
+
+    tmp/mirrors --mix 4,3,0,1,0 --seed 7 --week 1 --used 0,0,0,0,0 --part answers > answers.txt
+
+Give `--week 1` for a single booklet too, since without it only page 2 names the seed.
+
 A title goes at the right-hand end of every page's second line. It's 1 to 28 characters of plain
 ASCII (letters, digits, punctuation and spaces), with no space at either end. It works with all the
 other options, and page 2's commands end with it, so it carries on from week to week.
@@ -137,7 +145,8 @@ paragraph that's taller than a page.
   or crossed out, and compare the result with the printed answer.
 - That the pages, which are made on several cores, are written out once each and in order.
 - That `-n` is shared evenly among the levels.
-- That a part's pages are exactly those of the whole booklet, for every choice of parts.
+- That a part's pages are exactly those of the whole booklet, for every choice of parts, and when
+  `--part` is added to page 2's command.
 - That the commands on page 2 run in a shell as printed, and give the same booklet and the next
   week's.
 - That a seed's list is what `-n` gives and ties keep its order, and that wrong options are refused.

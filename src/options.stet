@@ -23,7 +23,8 @@ pub data Options {
   // a level's used and new puzzles may total 100,000 at most
   used: Mix?,
   // prints only some of rules, puzzles, hints and answers, as in rules,puzzles;
-  // pages keep their numbers; needs --seed
+  // pages keep their numbers; needs --seed;
+  // parts belong together only if all the other options are the same
   part: Selection?,
   // a name for the top right of every page, as in 'C Wing'; page 2's commands keep it;
   // 1 to 28 characters of plain ASCII, with no space at either end
