@@ -2,9 +2,8 @@
 # Follows README.md as a tutor would, in a shell that has no mirrors on its PATH.
 set -eu
 
-# The steps are the first indented lines under "Running it".
-sed -n '/^## Running it/,/^## /p' "$(dirname "$0")/../README.md" |
-  awk 'sub(/^    /, "") { print; found = 1; next } found { exit }' > steps.sh
+# The indented lines under "Running it" are all commands, but for the sample of a page's top.
+sed -n '/^## Running it/,/^## /{/^    ==/d;s/^    //p;}' "$(dirname "$0")/../README.md" > steps.sh
 
 # The program is already built, so this only puts it where the steps ask for it.
 stet() {
@@ -13,13 +12,29 @@ stet() {
   cp "$PROGRAM" "$3"
 }
 
-mkdir path
-for name in cp dirname grep mkdir sed; do ln -s "$(command -v "$name")" path; done
+mkdir path elsewhere
+for name in cmp cp dirname grep mkdir sed; do ln -s "$(command -v "$name")" path; done
 PATH=$PWD/path
 . ./steps.sh
 
-sed -n "/^TO PRINT NEXT WEEK'S BOOKLET/{n;p;}" > next.sh <<END
-$("$PROGRAM" --seed 7 --week 1)
-END
-. ./next.sh > next.txt
-grep -q '^== Week 2, seed 7 =' next.txt
+# Runs the command that's under this heading in this booklet.
+paste_from() {
+  sed -n "/^$1/,/[^\\\\]\$/p" "$2" | sed 1d > pasted.sh
+  . ./pasted.sh
+}
+
+# Each page 2 that the examples printed has commands that can be pasted, in any folder.
+cd elsewhere
+booklets=$(grep -l '^TO PRINT THIS' ../*.txt)
+for booklet in $booklets; do
+  paste_from 'TO PRINT THIS' "$booklet" > again.txt
+  sed '/Page 3$/q' "$booklet" > opening.txt
+  sed '/Page 3$/q' again.txt | cmp - opening.txt
+done
+
+weeks=$(grep -l '^TO PRINT NEXT' ../*.txt)
+for booklet in $weeks; do
+  week=$(sed -n '2s/^== Week \([0-9]*\),.*/\1/p' "$booklet")
+  paste_from 'TO PRINT NEXT' "$booklet" > next.txt
+  grep -q "^== Week $((week + 1))," next.txt
+done
