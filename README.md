@@ -20,9 +20,18 @@ beam to try, where it can go, and what to write in) and the answers. Each part h
 
 ## Running it
 
+In this folder, build it and put it on your PATH, so that you can paste the commands that a booklet
+has on its page 2:
+
     stet build -o tmp/mirrors
-    tmp/mirrors > booklet.txt
-    tmp/mirrors --count 6 --from easy --to hard --seed 2027 > booklet.txt
+    export PATH="$PWD/tmp:$PATH"
+
+The second line lasts until you close the terminal, so run it here again in each new one. Or add it
+to your shell's startup file, such as ~/.bashrc, with this folder's full path in place of `$PWD`.
+Then, in any folder:
+
+    mirrors > booklet.txt
+    mirrors --count 6 --from easy --to hard --seed 2027 > booklet.txt
 
 | Option | Meaning | Default |
 |-|-|-|
@@ -50,9 +59,9 @@ two-sided copies, print the hints and answers apart from the puzzles, with `--pa
 For a term of weekly booklets, start with `--week 1`. Each week's page 2 has the next week's
 command. Change the numbers after `--mix` as you like and keep the rest, and no puzzle comes twice.
 
-    tmp/mirrors --mix 4,3,0,1,0 --seed 7 --week 1 --part rules,puzzles > handout.txt
-    tmp/mirrors --mix 4,3,0,1,0 --seed 7 --week 1 --part hints,answers > tutor.txt
-    tmp/mirrors --mix 0,6,0,1,0 --seed 7 --week 2 --used 4,3,0,1,0 > week-2.txt
+    mirrors --mix 4,3,0,1,0 --seed 7 --week 1 --part rules,puzzles > handout.txt
+    mirrors --mix 4,3,0,1,0 --seed 7 --week 1 --part hints,answers > tutor.txt
+    mirrors --mix 0,6,0,1,0 --seed 7 --week 2 --used 4,3,0,1,0 > week-2.txt
 
 Changing only `--week` never gives new puzzles, because it's `--used` that moves a series on. After
 week 1, a `--used` of all zeros gets a line of warning on standard error, and the booklet is still
@@ -65,7 +74,7 @@ Parts belong together only if all the other options are the same. With another m
 say "Week 1, seed 7", but the answers can be to other puzzles. The safe way is to keep page 2, which
 is in `rules`, and add `--part` to the end of its command for printing the booklet again:
 
-    tmp/mirrors --mix 4,3,0,1,0 --seed 7 --week 1 --used 0,0,0,0,0 --part answers > answers.txt
+    mirrors --mix 4,3,0,1,0 --seed 7 --week 1 --used 0,0,0,0,0 --part answers > answers.txt
 
 Give `--week 1` for a single booklet too, since without it only page 2 names the seed.
 
@@ -73,7 +82,7 @@ A title goes at the right-hand end of every page's second line. It's 1 to 28 cha
 ASCII (letters, digits, punctuation and spaces), with no space at either end. It works with all the
 other options, and page 2's commands end with it, so it carries on from week to week.
 
-    tmp/mirrors --mix 4,3,0,1,0 --seed 7 --week 1 --title 'C Wing Puzzle Circle' > week-1.txt
+    mirrors --mix 4,3,0,1,0 --seed 7 --week 1 --title 'C Wing Puzzle Circle' > week-1.txt
 
     == Week 1, seed 7 ============================== C Wing Puzzle Circle ==
 
@@ -149,6 +158,8 @@ paragraph that's taller than a page.
   `--part` is added to page 2's command.
 - That the commands on page 2 run in a shell as printed, and give the same booklet and the next
   week's.
+- That the commands in this file run as shown, and leave page 2's ready to paste. test/readme.sh
+  follows them, with a program that's already built.
 - That a seed's list is what `-n` gives and ties keep its order, and that wrong options are refused.
 - That a later week with a `--used` of all zeros is warned of, that no other booklet is, and that
   the warning stays out of the booklet.
