@@ -1,4 +1,3 @@
-import arrays
 import cli
 import shlex
 import ./mixes { Count, Mix }
@@ -106,7 +105,11 @@ fn order_asked_by(words: [Text]) -> Order? {
 // Three of these are within a level's limit, so next week's command isn't refused.
 type Third = Int where 0 <= it <= 33_333
 
-fn mix_of(shares: [Third; 5]) -> Mix { Mix { shares: arrays.map(shares, share => share) } }
+fn mix_of(shares: [Third; 5]) -> Mix {
+  var mix = Mix {}
+  for at, share in shares { mix.shares[at] = share }
+  mix
+}
 
 test "each command on page 2 asks for the booklet that it promises, on one line if it fits" (
   count: Count,
