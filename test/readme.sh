@@ -1,6 +1,7 @@
 #!/bin/sh
 # Follows README.md as a tutor would, in a shell that has no mirrors on its PATH.
 set -eu
+. "$(dirname "$0")/helpers.sh"
 
 # The indented lines under "Running it" are all commands, but for the sample of a page's top.
 sed -n '/^## Running it/,/^## /{/^    ==/d;s/^    //p;}' "$(dirname "$0")/../README.md" > steps.sh
@@ -16,12 +17,6 @@ mkdir path elsewhere
 for name in cmp cp dirname grep mkdir sed; do ln -s "$(command -v "$name")" path; done
 PATH=$PWD/path
 . ./steps.sh
-
-# Runs the command that's under this heading in this booklet.
-paste_from() {
-  sed -n "/^$1/,/[^\\\\]\$/p" "$2" | sed 1d > pasted.sh
-  . ./pasted.sh
-}
 
 # Each page 2 that the examples printed has commands that can be pasted, in any folder.
 cd elsewhere
