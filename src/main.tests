@@ -1,5 +1,5 @@
 import shlex
-import server/scenarios { run_command }
+import server/scenarios { CommandResult, run_command }
 import ./levels { Level }
 import ./mixes { Mix }
 import ./orders { WeekNumber }
@@ -64,6 +64,7 @@ test "a mix says how many puzzles each level has" with scenarios {
 }
 
 const misuses: List<(Text, Text)> = [
+  ("--from hard --to easy --seed 7", "--from"),
   ("--mix 2,2,2,2,2 -n 10 --seed 7", "--mix"),
   ("--mix 2,2,2,2,2 --from beginner", "--from"),
   ("--mix 2,2,2,2,2 --to expert", "--to"),
@@ -83,6 +84,7 @@ const misuses: List<(Text, Text)> = [
   ("--seed 7 --week 2 --used 1,2,3", "--used"),
   ("--seed 7 --week 2 --used 1,0,0,0,0 --used 2,0,0,0,0", "--used"),
   ("--seed 7 --week 2 --used 0,99999,0,0,0", "--used"),
+  ("--mix 0,2,0,0,0 --seed 7 --week 2 --used 0,99999,0,0,0", "--used"),
   ("--seed 7 --week 2 --used 0,100001,0,0,0 --mix 1,0,0,0,0", "--used"),
   ("--seed 7 --week 2 --used 9223372036854775807,0,0,0,0 --mix 1,0,0,0,0", "--used"),
   ("--part hints", "--seed"),
@@ -111,6 +113,37 @@ test "a misused option is named, and no booklet is printed" with scenarios {
   with_tool(() => {
     result = run_command(arguments)
     expect result.exit_code == 2 and result.stdout == "" and result.stderr.contains(name)
+  })
+}
+
+// These are in the order that they're looked for, and each command has a later mistake too.
+const first_mistakes: List<(Text, Text)> = [
+  ("--week 0 --mix 1,0,0,0,0 --mix 1,0,0,0,0", "--week must be 1 to 999"),
+  ("--week 2 --week 2 --used 1,0,0,0,0", `"--week" was given twice`),
+  ("--used 1,0,0,0,0 --mix 1,0,0,0,0 -n 1", "--used needs both --week and --seed"),
+  (
+    "--week 2 --mix 1,0,0,0,0 -n 1",
+    "after --week 1, both --used and --seed are needed, as on last week's page 2",
+  ),
+  (
+    "--mix 0,0,0,0,0 --from hard --to easy",
+    "--mix can't be given with -n (--count), --from or --to",
+  ),
+  ("--mix 0,0,0,0,0 --seed 7 --week 2 --used 0,100001,0,0,0", "--mix can't be all 0"),
+  ("--from hard --to easy -n 500001 --week 1", "--from is a harder level than --to"),
+  ("--mix 0,100001,0,0,100001 --part hints", "--mix may come to 100000 easy puzzles at most"),
+  (
+    "--seed 7 --week 2 --used 0,99999,0,0,0 --title ''",
+    "--used and -n (--count) with --week may come to 100000 easy puzzles at most",
+  ),
+  ("--title '' --part hints", "--part needs --seed, so that the parts belong together"),
+]
+
+test "if several options are wrong, it's always the same one that's reported" with scenarios {
+  (arguments, message) = each(first_mistakes)
+  with_tool(() => {
+    expect run_command(arguments)
+      == CommandResult { exit_code: 2, stderr: "mirrors: {message} (see --help)\n" }
   })
 }
 

@@ -17,4 +17,7 @@ ran_out="couldn't find more than 15864 different beginner puzzles"
 stops_with 1 "$ran_out" -n 9223372036854775807 --seed 1
 stops_with 1 "$ran_out" --mix 2,0,0,0,0 --seed 1 --week 999 --used 15863,0,0,0,0
 
+# A plain -n has no limit, so it runs out where a week's would be refused.
+stops_with 1 "$ran_out" -n 500001 --seed 1
+
 if test -w /dev/full; then exits_with 3 "the booklet is incomplete" -n 1 > /dev/full; fi
