@@ -1,13 +1,13 @@
 // The pages that explain the puzzles. They're all the help that a solver has, so they use short
 // sentences and everyday words.
 import ./boards { Board }
+import ./commands { command_for }
 import ./drawing
 import ./grid { Layout }
 import ./levels { Level }
 import ./orders { Order }
 import ./pages { Entry, Paragraph, Section }
 import ./puzzles { Puzzle }
-import ./titles
 import ./wording
 
 pub fn whole(order: Order) -> Section {
@@ -133,36 +133,10 @@ fn about_grades() -> Entry {
 }
 
 fn about_copies(order: Order) -> List<Entry> {
-  again = Entry { heading: "TO PRINT THIS BOOKLET AGAIN", paragraphs: [command(order)] }
+  again = Entry { heading: "TO PRINT THIS BOOKLET AGAIN", paragraphs: [command_for(order)] }
   next = order.next_week() else return [again]
   note = pages.wrap("  ", "You may change the numbers after --mix. Keep the rest.")
-  [again, Entry { heading: "TO PRINT NEXT WEEK'S BOOKLET", paragraphs: [command(next), note] }]
-}
-
-// A long command is broken before an option, so that it runs as printed.
-fn command(order: Order) -> Paragraph {
-  options = order.options()
-  continues = ` \`
-  var lines = List<Text>(), line = "  mirrors"
-  for at, option in options {
-    room = pages.width - if at == options.size - 1 { 0 } else { continues.size }
-    if line.size + 1 + option.size <= room {
-      line.add(" {option}")
-    } else {
-      lines.push(line + continues)
-      line = "    {option}"
-    }
-  }
-
-  // A title with many apostrophes can outgrow its own line, but half of it can't. The second half
-  // isn't indented, since a shell would take a space for the end of the title.
-  if line.size > pages.width and order.title is some(title) {
-    half = title.size / 2
-    lines.push("    --title {titles.quoted(title[..half])}\\")
-    line = titles.quoted(title[half..])
-  }
-
-  Paragraph.of(lines + [line])
+  [again, Entry { heading: "TO PRINT NEXT WEEK'S BOOKLET", paragraphs: [command_for(next), note] }]
 }
 
 // Makes a point of each paragraph in the text, and wraps it to the page.

@@ -21,37 +21,38 @@ test "the rules and the example share the first page, and the advice fits on the
 expect Level.all.all(level => level.side > example_puzzle().side)
 
 test "a command is broken before an option, and only if it's too long" {
-  expect command(Order { request: :mixed(widest), seed: 123456789012345 }).text
+  expect command_for(Order { request: :mixed(widest), seed: 123456789012345 }).text
     == "  mirrors --mix {widest} \\\n    --seed 123456789012345\n"
-  full_line = command(Order { request: :mixed(widest), seed: 12345678901234 }).text
+  full_line = command_for(Order { request: :mixed(widest), seed: 12345678901234 }).text
   expect full_line == "  mirrors --mix {widest} --seed 12345678901234\n"
     and full_line.size == 72 + 1
 }
 
 test "a command with -n is broken in the same way" {
   full_line = Order { request: :even(10, :beginner, :beginner), seed: 1234567890123456789 }
-  expect command(full_line).text
+  expect command_for(full_line).text
     == "  mirrors -n 10 --from beginner --to beginner --seed 1234567890123456789\n"
 
   count = each(10, 100, 1000)
   order = Order { request: :even(count, :beginner, :beginner), seed: u64.max_value() }
-  expect command(order).text
+  expect command_for(order).text
     == "  mirrors -n {count} --from beginner --to beginner \\\n    --seed 18446744073709551615\n"
 }
 
 test "a command ends with the title, and one with -n is then broken before an option" {
   order = Order { request: :even(1, :easy, :easy), seed: 7, title: "Maths" }
-  expect command(order).text == "  mirrors -n 1 --from easy --to easy --seed 7 --title 'Maths'\n"
-  expect command(Order { ..order, title: "Jo's Puzzle Circle" }).text
+  expect command_for(order).text
+    == "  mirrors -n 1 --from easy --to easy --seed 7 --title 'Maths'\n"
+  expect command_for(Order { ..order, title: "Jo's Puzzle Circle" }).text
     == "  mirrors -n 1 --from easy --to easy --seed 7 \\\n    --title 'Jo'\\''s Puzzle Circle'\n"
 }
 
 test "a title is only quoted in halves if it's too long for its own line" {
   order = Order { request: :mixed(widest), seed: 7, title: "'".repeat(10) + "a".repeat(18) }
   apostrophe = `'\''`
-  expect command(order).text.lines()[1..]
+  expect command_for(order).text.lines()[1..]
     == ["    --title '{apostrophe.repeat(10)}{"a".repeat(18)}'"]
-  expect command(Order { ..order, title: "'".repeat(11) + "a".repeat(17) }).text.lines()[1..]
+  expect command_for(Order { ..order, title: "'".repeat(11) + "a".repeat(17) }).text.lines()[1..]
     == ["    --title '{apostrophe.repeat(11)}aaa'\\", "'{"a".repeat(14)}'"]
 }
 
@@ -80,8 +81,8 @@ test "a shell reads any title back from a command, after the usual options" (
     Request.weekly(widest, Week { number: 998, used: widest }),
   )
   (order, title) = (Order { request, seed }, title_from(size, drawn))
-  printed = command(Order { ..order, title }).text
-  usual = command(order).text.words().filter(word => word != `\`).map(word => "{word}")
+  printed = command_for(Order { ..order, title }).text
+  usual = command_for(order).text.words().filter(word => word != `\`).map(word => "{word}")
   expect shlex.split(printed) == usual + ["--title", title]
 
   lines = printed.lines()
@@ -100,6 +101,19 @@ fn commands_in(text: Str) -> List<List<Text>> {
 fn order_asked_by(words: [Text]) -> Order? {
   given = cli.parse<Options>("mirrors", words[1..].map(word => word[..]))
   Order { request: given.request(), seed: try given.seed, title: given.chosen_title() }
+}
+
+// What an order's command would be on a page of any width.
+fn on_one_line(order: Order) -> Text {
+  seed = "--seed {order.seed}"
+  line = "  mirrors " + match order.request {
+    :even(count, from, to) => "-n {count} --from {from.name} --to {to.name} {seed}"
+    :mixed(mix) => "--mix {mix} {seed}"
+    :weekly(mix, week) => "--mix {mix} {seed} --week {week.number} --used {week.used}"
+  }
+
+  title = order.title else return line
+  line + " --title '" + title.replace("'", `'\''`) + "'"
 }
 
 // Three of these are within a level's limit, so next week's command isn't refused.
@@ -143,7 +157,7 @@ test "each command on page 2 asks for the booklet that it promises, on one line 
       expect commands.size == promised.size
       for at, words in commands {
         expect order_asked_by(words) == promised[at]
-        line = "  mirrors {promised[at].options().join(" ")}"
+        line = on_one_line(promised[at])
         expect page.lines().has(line) == (line.size <= 72)
       }
     }

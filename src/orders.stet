@@ -1,4 +1,4 @@
-// All that decides what a booklet says, and the command that asks for it.
+// All that decides what a booklet says.
 import ./levels { Level }
 import ./mixes { Count, Mix }
 import ./titles { Title }
@@ -61,16 +61,3 @@ pub proof fn counts_as_used(weeks: [Order], i: Size, j: Size, level: Level) {
 
 // What each page says, so that loose copies from different weeks can be told apart.
 pub fn Order.label(self) -> Text? { @week().map(week => "Week {week.number}, seed {@seed}") }
-
-// The options that print this booklet, each with its value.
-pub fn Order.options(self) -> List<Text> {
-  seed = "--seed {@seed}"
-  var options: List<Text> = match @request {
-    :even(count, from, to) => ["-n {count}", "--from {from.name}", "--to {to.name}", seed]
-    :mixed(mix) => ["--mix {mix}", seed]
-    :weekly(mix, week) => ["--mix {mix}", seed, "--week {week.number}", "--used {week.used}"]
-  }
-
-  if @title is some(title) { options.push("--title {titles.quoted(title)}") }
-  options
-}

@@ -6,6 +6,3 @@ pub type Title = Text
     and it.bytes.all(byte => ' ' <= byte <= '~')
     and not it.starts_with(" ")
     and not it.ends_with(" ")
-
-// Puts text in single quotes for a shell. An apostrophe has to go outside them.
-pub fn quoted(text: Str) -> Text { "'" + text.replace("'", `'\''`) + "'" }
