@@ -65,7 +65,8 @@ pub type Booklet {
   claim cover(@pieces, parts.size, @collection.puzzles)
 
 pub fn Booklet.new(take collection: Collection, order: Order) -> Booklet {
-  opening = introduction.whole(order)
+  rule = pages.rule_with(order.label(), order.title)
+  opening = introduction.whole(order, rule)
   all = collection.puzzles
   var first_pages = List<PageNumber>(), starts = List<List<u32>>(), pieces = List<Piece>()
   var page = 1 + opening.page_count
@@ -81,14 +82,7 @@ pub fn Booklet.new(take collection: Collection, order: Order) -> Booklet {
     starts.push(measures.starts)
   }
 
-  Booklet {
-    collection,
-    rule: pages.rule_with(order.label(), order.title),
-    opening,
-    first_pages,
-    starts,
-    pieces,
-  }
+  Booklet { collection, rule, opening, first_pages, starts, pieces }
 }
 
 // A puzzle's grid comes after its grade, its page references and a blank line.

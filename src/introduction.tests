@@ -15,7 +15,8 @@ test "the rules and the example share the first page, and the advice fits on the
   )
   title = each<Title?>(none, "'".repeat(28))
   longest = Order { request, seed: u64.max_value(), title }
-  expect sections(longest).map(section => section.page_count) == [1, 1]
+  rule = pages.rule_with(longest.label(), title)
+  expect sections(longest, rule).map(section => section.page_count) == [1, 1]
 }
 
 expect Level.all.all(level => level.side > example_puzzle().side)
@@ -152,7 +153,7 @@ test "each command on page 2 asks for the booklet that it promises, on one line 
       order = Order { request, seed, title }
       var promised: List<Order> = [order]
       if order.next_week() is some(next) { promised.push(next) }
-      page = sections(order)[1].text
+      page = sections(order, pages.rule_with(order.label(), order.title))[1].text
       commands = commands_in(page)
       expect commands.size == promised.size
       for at, words in commands {
