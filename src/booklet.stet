@@ -9,19 +9,19 @@ import ./collection { Collection }
 import ./drawing
 import ./introduction
 import ./orders { Order }
-import ./pages { PageNumber, Paragraph, Place, Printer, Rule, Section }
+import ./pages { PageNumber, Paragraph, Place, Printer, Rule, Printout }
 import ./paper { Cursor }
-import ./portions { Portion }
+import ./parts { Part }
 import ./puzzles { Puzzle }
 import ./wording { Stage }
 
 // The sections that follow the introduction, each of which has an entry for every puzzle.
-type Part = puzzles | hints(Stage) | answers
+type Section = puzzles | hints(Stage) | answers
 
-const parts: List<Part> =
-  [Part.puzzles] + Stage.all.map(stage => Part.hints(stage)) + [Part.answers]
+const sections: List<Section> =
+  [Section.puzzles] + Stage.all.map(stage => Section.hints(stage)) + [Section.answers]
 
-fn Part.title(self) -> Str {
+fn Section.title(self) -> Str {
   match self {
     :puzzles => "PUZZLES"
     :hints(stage) => stage.title
@@ -29,7 +29,7 @@ fn Part.title(self) -> Str {
   }
 }
 
-fn Part.portion(self) -> Portion {
+fn Section.part(self) -> Part {
   match self {
     :puzzles => :puzzles
     :hints(_) => :hints
@@ -41,28 +41,28 @@ fn Part.portion(self) -> Portion {
 // reuse each other's memory, and are still large enough to be worth a write.
 const piece_pages = 16
 
-// A run of entries in the part with this index, and the places where it begins and ends.
-data Piece { part: Size, first: Size, end: Size, from: Place, to: Place }
+// A run of entries in the section with this index, and the places where it begins and ends.
+data Piece { section: Size, first: Size, end: Size, from: Place, to: Place }
 
 // `starts` has the page on which each entry begins, counted from the section's first.
 data Measures { starts: List<u32>, pieces: List<Piece>, page_count: Size }
 
-// `first_pages` and `starts` have an item for each part.
+// `first_pages` and `starts` have an item for each section.
 pub type Booklet {
   collection: Collection,
   rule: Rule,
-  opening: Section,
+  opening: Printout,
   first_pages: List<PageNumber>,
   starts: List<List<u32>>,
   pieces: List<Piece>,
 }
   claim @opening.fills(1)
-  // Each part begins on the page after the last one's ends.
-  claim are_first_pages(@first_pages, parts.size, @opening.page_count, @collection.puzzles)
-  claim @starts.size == parts.size
+  // Each section begins on the page after the last one's ends.
+  claim are_first_pages(@first_pages, sections.size, @opening.page_count, @collection.puzzles)
+  claim @starts.size == sections.size
     and every index, own in @starts { are_starts(own, index, @collection.puzzles) }
-  // The pieces have each puzzle's entry in each part, once and in order.
-  claim cover(@pieces, parts.size, @collection.puzzles)
+  // The pieces have each puzzle's entry in each section, once and in order.
+  claim cover(@pieces, sections.size, @collection.puzzles)
 
 pub fn Booklet.new(take collection: Collection, order: Order) -> Booklet {
   rule = pages.rule_with(order.label(), order.title)
@@ -70,7 +70,7 @@ pub fn Booklet.new(take collection: Collection, order: Order) -> Booklet {
   all = collection.puzzles
   var first_pages = List<PageNumber>(), starts = List<List<u32>>(), pieces = List<Piece>()
   var page = 1 + opening.page_count
-  measured = parallel.filled_by(parts.size, index => measure(index, all))
+  measured = parallel.filled_by(sections.size, index => measure(index, all))
   prove every index, measures in measured { measures.are_right(index, all) }
   for index, measures in measured {
     invariant page == 1 + opening.page_count + pages_before(index, all)
@@ -89,7 +89,7 @@ pub fn Booklet.new(take collection: Collection, order: Order) -> Booklet {
 const lines_above_grid = 3
 
 fn measure(index: Size, all: [Puzzle]) -> Measures {
-  require index < parts.size
+  require index < sections.size
   claim result.are_right(index, all)
 
   var starts = List.filled(all.size, u32(0)), pieces = List<Piece>(), scratch = Paragraph.new()
@@ -104,9 +104,9 @@ fn measure(index: Size, all: [Puzzle]) -> Measures {
     // The pieces so far have each entry before `first`.
     invariant reach(pieces, index, all, first)
 
-    starts[at] = u32(parts[index].pass(edit place, puzzle, edit scratch))
+    starts[at] = u32(sections[index].pass(edit place, puzzle, edit scratch))
     if place.page - from.page >= piece_pages or at == all.size - 1 {
-      piece = Piece { part: index, first, end: at + 1, from, to: place }
+      piece = Piece { section: index, first, end: at + 1, from, to: place }
       proof reaches_further(pieces, piece, all)
       pieces.push(piece)
       (first, from) = (at + 1, place)
@@ -117,7 +117,7 @@ fn measure(index: Size, all: [Puzzle]) -> Measures {
 }
 
 // Moves past a puzzle's entry without printing it, and returns the page on which that begins.
-inline fn Part.pass(self, edit place: Place, puzzle: Puzzle, edit scratch: Paragraph) -> Size {
+inline fn Section.pass(self, edit place: Place, puzzle: Puzzle, edit scratch: Paragraph) -> Size {
   spec heights = @heights(puzzle)
   claim place == passed(old place, heights, heights.size)
   claim result == passed(old place, heights, 1).page
@@ -158,16 +158,16 @@ inline fn pass_hints(
 
 pub fn Booklet.piece_count(self) -> Size { 1 + @pieces.size }
 
-fn Booklet.portion_of(self, number: Size) -> Portion {
-  if number == 0 { :rules } else { parts[@pieces[number - 1].part].portion() }
+fn Booklet.part_of(self, number: Size) -> Part {
+  if number == 0 { :rules } else { sections[@pieces[number - 1].section].part() }
 }
 
-// The numbers of the pieces that make up these portions, in the booklet's order.
-pub fn Booklet.pieces_in(self, wanted: [Portion]) -> List<Int> {
-  claim every number in 0..@piece_count() { result.has(number) == wanted.has(@portion_of(number)) }
+// The numbers of the pieces that make up these parts, in the booklet's order.
+pub fn Booklet.pieces_in(self, wanted: [Part]) -> List<Int> {
+  claim every number in 0..@piece_count() { result.has(number) == wanted.has(@part_of(number)) }
   claim every at in 1..result.size { result[at - 1] < result[at] }
 
-  List.filled_by(@piece_count(), number => number).filter(number => wanted.has(@portion_of(number)))
+  List.filled_by(@piece_count(), number => number).filter(number => wanted.has(@part_of(number)))
 }
 
 // Lines average little more than half of the page's width, so a piece seldom outgrows this.
@@ -182,7 +182,7 @@ spec fn Booklet.cursor_after(self, count: Int) -> Cursor {
   if count == 0 { return top }
   if count == 1 { return top.after(@opening.text) }
   piece = @pieces[count - 2]
-  piece.to.cursor(@first_pages.get(piece.part) else 0)
+  piece.to.cursor(@first_pages.get(piece.section) else 0)
 }
 
 spec fn heading_of(at: Int) -> [u8] { "PUZZLE ".bytes + signed_decimal(at + 1) }
@@ -198,7 +198,7 @@ pub fn Booklet.piece(self, number: Size, take buffer: Text = "") -> Text {
   claim if number > 0 {
     piece = @pieces[number - 1]
     every at in piece.first..piece.end {
-      @cursor_after(number).finds(result, heading_of(at), @reference(piece.part, at))
+      @cursor_after(number).finds(result, heading_of(at), @reference(piece.section, at))
     }
   }
 
@@ -207,45 +207,50 @@ pub fn Booklet.piece(self, number: Size, take buffer: Text = "") -> Text {
   proof follows_the_last_piece(self, number)
   buffer.clear()
   buffer.reserve(piece_bytes)
-  var printer =
-    Printer.new(parts[piece.part].title(), @rule, @first_pages[piece.part], piece.from, buffer)
+  var printer = Printer.new(
+    sections[piece.section].title(),
+    @rule,
+    @first_pages[piece.section],
+    piece.from,
+    buffer,
+  )
   var out = Paragraph.new(), heading = ""
   for at in piece.first..piece.end {
-    invariant printer.place == place_before(piece.part, @collection.puzzles, at)
+    invariant printer.place == place_before(piece.section, @collection.puzzles, at)
     invariant every done in piece.first..at {
-      printer.shows(heading_of(done), @reference(piece.part, done))
+      printer.shows(heading_of(done), @reference(piece.section, done))
     }
 
     heading.clear()
     heading.add("PUZZLE {at + 1}")
     spec earlier = printer
-    @add_entry(edit printer, heading, parts[piece.part], at, edit out)
+    @add_entry(edit printer, heading, sections[piece.section], at, edit out)
     prove every done in piece.first..at {
-      printer.shows(heading_of(done), @reference(piece.part, done))
+      printer.shows(heading_of(done), @reference(piece.section, done))
     } by {
-      pages.still_shows(earlier, printer, heading_of(done), @reference(piece.part, done))
+      pages.still_shows(earlier, printer, heading_of(done), @reference(piece.section, done))
     }
   }
 
   printer.finish()
 }
 
-// Prints a puzzle's entry in one part. `out` is scratch space.
+// Prints a puzzle's entry in one section. `out` is scratch space.
 inline fn Booklet.add_entry(
   self,
   edit printer: Printer,
   heading: Str,
-  part: Part,
+  section: Section,
   at: Size,
   edit out: Paragraph,
 ) {
   require at < @collection.puzzles.size
   proved require pages.is_heading(heading)
-  claim has_entry(old printer, printer, heading, part.heights(@collection.puzzles[at]))
+  claim has_entry(old printer, printer, heading, section.heights(@collection.puzzles[at]))
 
   puzzle = @collection.puzzles[at]
   out.clear()
-  match part {
+  match section {
     :puzzles => @add_puzzle(edit out, at)
     :answers => drawing.add_answer(edit out, puzzle.side, puzzle.answer)
     :hints(stage) => return add_hints(edit printer, heading, puzzle, stage, edit out)
@@ -307,7 +312,7 @@ fn Booklet.add_puzzle(self, edit out: Paragraph, at: Size) {
   drawing.add_grid(edit out, puzzle.side, puzzle.script.clues())
 }
 
-// Returns the page on which a puzzle's entry begins, in the part with this index.
+// Returns the page on which a puzzle's entry begins, in the section with this index.
 fn Booklet.page_of(self, index: Size, puzzle: Size) -> Int {
   claim result == @reference(index, puzzle)
 

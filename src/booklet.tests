@@ -260,7 +260,7 @@ fn check_order(order: Order, count: Size) {
     expect page[0].ends_with(" Page {at + 1}")
   }
 
-  // Each part has a run of pages to itself, with every puzzle once and in order.
+  // Each section has a run of pages to itself, with every puzzle once and in order.
   runs = all_pages.chunks_by(page => first_word(page)).list()
   expect runs.map(run => first_word(run[0]))
     == ["MIRROR", "IF", "PUZZLES", "FIRST", "SECOND", "THIRD", "ANSWERS"]

@@ -6,23 +6,23 @@ import ./drawing
 import ./grid { Layout }
 import ./levels { Level }
 import ./orders { Order }
-import ./pages { Entry, Paragraph, Rule, Section }
+import ./pages { Entry, Paragraph, Rule, Printout }
 import ./puzzles { Puzzle }
 import ./wording
 
-pub fn whole(order: Order, rule: Rule) -> Section {
+pub fn whole(order: Order, rule: Rule) -> Printout {
   claim result.fills(1)
 
   [first, second] = sections(order, rule)
   first.followed_by(second)
 }
 
-fn sections(order: Order, rule: Rule) -> [Section; 2] {
+fn sections(order: Order, rule: Rule) -> [Printout; 2] {
   claim result[0].fills(1) and result[1].fills(1 + result[0].page_count)
 
-  first = Section.new("MIRROR PUZZLES", rule, 1, [rules(), example()])
+  first = Printout.new("MIRROR PUZZLES", rule, 1, [rules(), example()])
   help = [advice(), about_hints(), about_grades()] + about_copies(order)
-  [first, Section.new("IF YOU GET STUCK", rule, 1 + first.page_count, help)]
+  [first, Printout.new("IF YOU GET STUCK", rule, 1 + first.page_count, help)]
 }
 
 fn rules() -> Entry {

@@ -9,7 +9,7 @@ import ./booklet { Booklet }
 import ./collection
 import ./options { Options }
 import ./orders { Order }
-import ./portions { Portion }
+import ./parts { Part }
 
 // A seed that's chosen for the user is short enough to copy from paper.
 const random_seeds = 1_000_000_000
@@ -17,7 +17,7 @@ const random_seeds = 1_000_000_000
 fn main() -> u8 {
   given = Options.read() catch e { return cli.report(e) }
   request = given.request() catch e { return cli.report(e) }
-  wanted = given.portions() catch e { return cli.report(e) }
+  wanted = given.chosen_parts() catch e { return cli.report(e) }
   title = given.chosen_title() catch e { return cli.report(e) }
   order = Order { request, seed: given.seed else u64(Random.below(random_seeds)), title }
   puzzles = collection.gather(order) catch e {
@@ -51,7 +51,7 @@ fn SpareBuffers.give_back(edit self, take buffer: Text) { @buffers.push(buffer) 
 locked port Spares = SpareBuffers { borrow, give_back }
 
 // One core writes a piece while the others make the next ones.
-fn print(book: Booklet, wanted: [Portion]) {
+fn print(book: Booklet, wanted: [Part]) {
   numbers = book.pieces_in(wanted)
   with Spares = SpareBuffers {} {
     _ = cores.fold(

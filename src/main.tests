@@ -203,13 +203,13 @@ test "a later week that counts nothing as used warns in one line, and no other b
   drawn_week: WeekNumber,
   seed: u64,
   used_level: Level,
-  portion: Portion?,
+  part: Part?,
   is_mixed: Bool,
   is_titled: Bool,
 ) with scenarios {
   set_time_limit(120s)
   var arguments = "--seed {seed} " + if is_mixed { "--mix 0,1,0,0,0" } else { "-n 1" }
-  if portion is some(only) { arguments += " --part {only.name}" }
+  if part is some(only) { arguments += " --part {only.name}" }
   if is_titled { arguments += " --title Maths" }
   with_tool(() => {
     for rest in ["", "--week 1"] {
@@ -307,7 +307,7 @@ test "any choice of parts prints exactly those pages of the whole booklet" with 
 test "page 2's command with --part added prints that booklet's own pages" (
   seed: u64?,
   level: Level,
-  portion: Portion,
+  part: Part,
   is_mixed: Bool,
   is_titled: Bool,
   week: WeekNumber?,
@@ -324,8 +324,8 @@ test "page 2's command with --part added prints that booklet's own pages" (
 
   with_tool(() => {
     whole = run_command(arguments).stdout
-    result = run_command("{command_under("AGAIN", whole)} --part {portion.name}")
-    expect result.exit_code == 0 and result.stdout == pages_of(whole, [portion.name])
+    result = run_command("{command_under("AGAIN", whole)} --part {part.name}")
+    expect result.exit_code == 0 and result.stdout == pages_of(whole, [part.name])
   })
 }
 

@@ -3,7 +3,7 @@ import cli
 import ./levels { Level }
 import ./mixes { Count, Mix }
 import ./orders { Request, Week, WeekNumber }
-import ./portions { Portion, Selection }
+import ./parts { Part, PartList }
 import ./titles { Title }
 
 // Prints a booklet of hidden-mirror puzzles, with hints and answers.
@@ -25,7 +25,7 @@ pub data Options {
   // prints only some of rules, puzzles, hints and answers, as in rules,puzzles;
   // pages keep their numbers; needs --seed;
   // parts belong together only if all the other options are the same
-  part: Selection?,
+  part: PartList?,
   // a name for the top right of every page, as in 'C Wing'; page 2's commands keep it;
   // 1 to 28 characters of plain ASCII, with no space at either end
   title: cli.AnyText?,
@@ -88,13 +88,13 @@ pub fn Options.request(self) -> Request {
   if week is some(this) { :weekly(mix, this) } else { :mixed(mix) }
 }
 
-pub fn Options.portions(self) -> List<Portion> {
-  selection = @part else return copy Portion.all
+pub fn Options.chosen_parts(self) -> List<Part> {
+  given = @part else return copy Part.all
   if @seed is none {
     fail misuse("--part needs --seed, so that the parts belong together")
   }
 
-  selection.portions
+  given.parts
 }
 
 pub fn Options.chosen_title(self) -> Title? {

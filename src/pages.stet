@@ -282,11 +282,11 @@ pub type Heading = Words where it.size + continued.size <= width
 
 pub data Entry { heading: Heading, paragraphs: List<Paragraph> }
 
-// A section that's short enough to print all at once.
-pub data Section { text: Text, page_count: Size }
+// The printed pages of one or more sections that are short enough to make all at once.
+pub data Printout { text: Text, page_count: Size }
 
-// Whether the section fills its pages from this one on, and spoils none of them.
-pub spec fn Section.fills(self, first_page: Int) -> Bool {
+// Whether the printout fills its pages from this one on, and spoils none of them.
+pub spec fn Printout.fills(self, first_page: Int) -> Bool {
   @page_count > 0 and every cursor: Cursor {
     end = cursor.after(@text)
     if Place {}.is_next(first_page, cursor) {
@@ -295,7 +295,7 @@ pub spec fn Section.fills(self, first_page: Int) -> Bool {
   }
 }
 
-pub fn Section.new(title: Str, rule: Rule, first_page: PageNumber, entries: [Entry]) -> Section {
+pub fn Printout.new(title: Str, rule: Rule, first_page: PageNumber, entries: [Entry]) -> Printout {
   claim result.fills(first_page)
 
   var printer = Printer.new(title, rule, first_page)
@@ -303,13 +303,13 @@ pub fn Section.new(title: Str, rule: Rule, first_page: PageNumber, entries: [Ent
     for at, paragraph in entry.paragraphs { printer.add(entry.heading, paragraph, at == 0) }
   }
 
-  Section { page_count: printer.place.page + 1, text: printer.finish() }
+  Printout { page_count: printer.place.page + 1, text: printer.finish() }
 }
 
-pub fn Section.followed_by(self, next: Section) -> Section {
+pub fn Printout.followed_by(self, next: Printout) -> Printout {
   claim every page: PageNumber {
     if @fills(page) and next.fills(page + @page_count) { result.fills(page) }
   }
 
-  Section { text: @text + next.text, page_count: @page_count + next.page_count }
+  Printout { text: @text + next.text, page_count: @page_count + next.page_count }
 }

@@ -12,8 +12,8 @@ fn plain_entries(heights: [(Height, List<Height>)]) -> List<plain_pages.Entry> {
   })
 }
 
-fn section_of(entries: [plain_pages.Entry]) -> Section {
-  Section.new("Title", rule_with(none, none), 1, entries.map(entry => Entry {
+fn printout_of(entries: [plain_pages.Entry]) -> Printout {
+  Printout.new("Title", rule_with(none, none), 1, entries.map(entry => Entry {
     heading: entry.heading,
     paragraphs: entry.paragraphs.map(lines => Paragraph.of(lines)),
   }))
@@ -23,9 +23,9 @@ test "no line is lost, no paragraph is split and no page overflows" (
   heights: List<(Height, List<Height>)>,
 ) {
   entries = plain_entries(heights)
-  section = section_of(entries)
-  pages = section.text.split('\x0c').map(page => page.lines())
-  expect pages.size == section.page_count and pages.all(page => page.size <= 60)
+  printout = printout_of(entries)
+  pages = printout.text.split('\x0c').map(page => page.lines())
+  expect pages.size == printout.page_count and pages.all(page => page.size <= 60)
   expect pages.flat_map(page => page.filter(line => line.starts_with("line"))).join("\n")
     == entries.flat_map(entry => entry.paragraphs.flat_map(lines => lines)).join("\n")
   var place = Place {}
@@ -40,17 +40,17 @@ test "no line is lost, no paragraph is split and no page overflows" (
 
 test "the pages are those of the plain version" (heights: List<(Height, List<Height>)>) {
   entries = plain_entries(heights)
-  expect section_of(entries).text == plain_pages.print([plain_pages.Section.new("Title", entries)])
+  expect printout_of(entries).text == plain_pages.print([plain_pages.Section.new("Title", entries)])
 }
 
 test "an entry that runs on has its heading again" {
-  text = section_of(plain_entries([(body_height - 1, [1])])).text
+  text = printout_of(plain_entries([(body_height - 1, [1])])).text
   expect text.ends_with("Page 2\n{"=".repeat(72)}\n\nEntry 0. (continued)\nline 0 1\n")
 }
 
 test "each section starts a page, and the numbers run on" {
-  text = Section.new("One", rule_with(none, none), 1, []).text
-    + Section.new("Two", rule_with(none, none), 2, []).text
+  text = Printout.new("One", rule_with(none, none), 1, []).text
+    + Printout.new("Two", rule_with(none, none), 2, []).text
   expect text.split('\x0c').map(page => page.lines()[0].words().list().join(" "))
     == ["One Page 1", "Two Page 2"]
 }

@@ -2,7 +2,7 @@
 part of booklet
 
 // The heights of the paragraphs in a puzzle's entry.
-spec fn Part.heights(self, puzzle: Puzzle) -> [Int] {
+spec fn Section.heights(self, puzzle: Puzzle) -> [Int] {
   match self {
     :puzzles => [lines_above_grid + drawing.grid_height(puzzle.side)]
     :answers => [drawing.answer_height(puzzle.side)]
@@ -24,7 +24,11 @@ spec fn has_entry(earlier: Printer, printer: Printer, heading: [u8], heights: [I
 }
 
 spec fn heights_of(index: Int, all: [Puzzle], at: Int) -> [Int] {
-  if 0 <= index < parts.size and 0 <= at < all.size { parts[index].heights(all[at]) } else { [] }
+  if 0 <= index < sections.size and 0 <= at < all.size {
+    sections[index].heights(all[at])
+  } else {
+    []
+  }
 }
 
 spec fn place_before(index: Int, all: [Puzzle], at: Int) -> Place {
@@ -33,7 +37,7 @@ spec fn place_before(index: Int, all: [Puzzle], at: Int) -> Place {
   passed(place_before(index, all, at - 1), heights, heights.size)
 }
 
-// The page on which an entry begins, counted from its part's first.
+// The page on which an entry begins, counted from its section's first.
 spec fn start_of(index: Int, all: [Puzzle], at: Int) -> Int {
   passed(place_before(index, all, at), heights_of(index, all, at), 1).page
 }
@@ -65,18 +69,18 @@ spec fn Measures.are_right(self, index: Int, all: [Puzzle]) -> Bool {
 spec fn Piece.is_right(self, all: [Puzzle]) -> Bool {
   opaque
 
-  @part < parts.size
+  @section < sections.size
     and @first < @end <= all.size
     and (@first == 0 or @from.used > 0)
-    and @from == place_before(@part, all, @first)
-    and @to == place_before(@part, all, @end)
+    and @from == place_before(@section, all, @first)
+    and @to == place_before(@section, all, @end)
 }
 
 spec fn Piece.comes_after(self, last: Piece, all: [Puzzle]) -> Bool {
   if last.end == all.size {
-    @part == last.part + 1 and @first == 0
+    @section == last.section + 1 and @first == 0
   } else {
-    @part == last.part and @first == last.end
+    @section == last.section and @first == last.end
   }
 }
 
@@ -86,25 +90,31 @@ spec fn are_in_turn(pieces: [Piece], all: [Puzzle]) -> Bool {
   }
 }
 
-// Whether the pieces run from the start of one part to the entry `end` of another.
-spec fn span(pieces: [Piece], first_part: Int, last_part: Int, all: [Puzzle], end: Int) -> Bool {
+// Whether the pieces run from the start of one section to the entry `end` of another.
+spec fn span(
+  pieces: [Piece],
+  first_section: Int,
+  last_section: Int,
+  all: [Puzzle],
+  end: Int,
+) -> Bool {
   last = pieces.last() else return end == 0
   are_in_turn(pieces, all)
-    and pieces[0].part == first_part
+    and pieces[0].section == first_section
     and pieces[0].first == 0
-    and last.part == last_part
+    and last.section == last_section
     and last.end == end
     and end > 0
 }
 
-// Whether the pieces have the entries of one part, as far as `end`.
+// Whether the pieces have the entries of one section, as far as `end`.
 spec fn reach(pieces: [Piece], index: Int, all: [Puzzle], end: Int) -> Bool {
   opaque
 
   span(pieces, index, index, all, end)
 }
 
-// Whether the pieces have all the entries of the first `count` parts.
+// Whether the pieces have all the entries of the first `count` sections.
 spec fn cover(pieces: [Piece], count: Int, all: [Puzzle]) -> Bool {
   opaque
 
@@ -112,8 +122,8 @@ spec fn cover(pieces: [Piece], count: Int, all: [Puzzle]) -> Bool {
 }
 
 proof fn reaches_further(pieces: [Piece], piece: Piece, all: [Puzzle]) {
-  require reach(pieces, piece.part, all, piece.first), piece.is_right(all)
-  claim reach(pieces + [piece], piece.part, all, piece.end)
+  require reach(pieces, piece.section, all, piece.first), piece.is_right(all)
+  claim reach(pieces + [piece], piece.section, all, piece.end)
 }
 
 proof fn follows_the_last_piece(book: Booklet, number: Int) {
@@ -121,11 +131,11 @@ proof fn follows_the_last_piece(book: Booklet, number: Int) {
 
   spec piece = book.pieces[number - 1]
   spec all = book.collection.puzzles
-  claim piece.part < parts.size and piece.first < piece.end <= all.size
-  claim piece.from == place_before(piece.part, all, piece.first)
-  claim piece.to == place_before(piece.part, all, piece.end)
-  claim piece.from.is_next(book.first_pages[piece.part], book.cursor_after(number))
+  claim piece.section < sections.size and piece.first < piece.end <= all.size
+  claim piece.from == place_before(piece.section, all, piece.first)
+  claim piece.to == place_before(piece.section, all, piece.end)
+  claim piece.from.is_next(book.first_pages[piece.section], book.cursor_after(number))
 
-  unfold cover(book.pieces, parts.size, all)
+  unfold cover(book.pieces, sections.size, all)
   prove piece.is_right(all)
 }
