@@ -21,6 +21,16 @@ type Section = puzzles | hints(Stage) | answers
 const sections: List<Section> =
   [Section.puzzles] + Stage.all.map(stage => Section.hints(stage)) + [Section.answers]
 
+fn Section.index(self) -> Size {
+  claim sections.get(result) == self
+
+  match self {
+    :puzzles => 0
+    :hints(stage) => 1 + Int(stage)
+    :answers => 1 + Stage.all.size
+  }
+}
+
 fn Section.title(self) -> Str {
   match self {
     :puzzles => "PUZZLES"
@@ -304,18 +314,21 @@ fn Booklet.add_puzzle(self, edit out: Paragraph, at: Size) {
   })
 
   out.add_line((edit text) => {
-    text.add("Hints: pages {@page_of(1, at)}, {@page_of(2, at)}, {@page_of(3, at)}. ")
-    text.add("Answer: page {@page_of(4, at)}.")
+    first = @page_of(:hints(:beam), at)
+    second = @page_of(:hints(:routes), at)
+    third = @page_of(:hints(:marks), at)
+    text.add("Hints: pages {first}, {second}, {third}. Answer: page {@page_of(:answers, at)}.")
   })
 
   out.add_line(_ => {})
   drawing.add_grid(edit out, puzzle.side, puzzle.script.clues())
 }
 
-// Returns the page on which a puzzle's entry begins, in the section with this index.
-fn Booklet.page_of(self, index: Size, puzzle: Size) -> Int {
-  claim result == @reference(index, puzzle)
+// Returns the page on which a puzzle's entry in this section begins.
+fn Booklet.page_of(self, section: Section, puzzle: Size) -> Int {
+  claim result == @reference(section.index(), puzzle)
 
+  index = section.index()
   @first_pages[index] + @starts[index][puzzle]
 }
 
