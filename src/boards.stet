@@ -37,7 +37,7 @@ pub inline fn end_of(gate: Gate) -> End {
   16 * Int(not gate.edge.is_horizontal()) + 2 * gate.line + Int(gate.edge is :east | :south)
 }
 
-pub inline fn gate_of(end: End) -> Gate {
+pub inline fn gate_at_end(end: End) -> Gate {
   Gate { edge: [Direction.west, :east, :north, :south][end / 16 * 2 + end % 2], line: end / 2 % 8 }
 }
 
@@ -97,7 +97,7 @@ pub inline fn Board.marks(self, settled: Squares) -> Marks {
 
 pub inline fn Board.clue(self, beam: Beam) -> Clue {
   track = @tracks[beam]
-  Clue { entry: gate_of(track.entry), exit: gate_of(track.exit), bounces: track.bounces }
+  Clue { entry: gate_at_end(track.entry), exit: gate_at_end(track.exit), bounces: track.bounces }
 }
 
 pub fn Board.clues_of(self, set: Beams) -> List<Clue> {
@@ -143,7 +143,7 @@ const sights: List<Squares> = List.filled_by(256, at => {
 })
 
 const lines: List<Squares> =
-  List.filled_by(32, end => grid.line_mask(gate_of(end).edge, gate_of(end).line))
+  List.filled_by(32, end => grid.line_mask(gate_at_end(end).edge, gate_at_end(end).line))
 
 // Follows a beam with a bit scan for each bounce. The rays of grid.stet are slower, as they work
 // out their masks each time.

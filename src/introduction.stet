@@ -65,9 +65,9 @@ fn example() -> Entry {
       + "that it is empty.",
   )
   reasons = wording.paragraphs(puzzle, :routes)
-  orders = wording.paragraphs(puzzle, :marks)
+  instructions = wording.paragraphs(puzzle, :marks)
   steps = List.filled_by(reasons.size, at => {
-    Paragraph.of(lines_of(reasons[at]) + lines_of(orders[at]).map(line => "    {line[4..]}"))
+    Paragraph.of(lines_of(reasons[at]) + lines_of(instructions[at]).map(line => "    {line[4..]}"))
   })
 
   opening = Paragraph.of(lines_of(caption) + [""] + pictures + [""])

@@ -110,12 +110,12 @@ simd fn Solver.offer_alone(edit self, edit round: Round, board: Board, beam: Bea
 
   round.trials[beam] = tally.trials
   if tally.count == 1 {
-    _ = @listings[beam].fill(@routes, 0, board.layout, unsettled)
+    _ = @shortlists[beam].fill(@routes, 0, board.layout, unsettled)
     round.offer(beam, unsettled, :only_route, tally.trials, none)
     return
   }
 
-  gain = @listings[beam].fill(@routes, tally.count, board.layout, unsettled)
+  gain = @shortlists[beam].fill(@routes, tally.count, board.layout, unsettled)
   if gain == 0 and limits.hardest is :two_beams {
     round.ranks[beam] = rank_of(Method.two_beams.effort + tally.trials, unsettled, beam)
   } else {
@@ -132,11 +132,11 @@ simd fn Solver.offer_beside_others(
   limits: Limits,
 ) {
   round.offer(beam, 0, :two_beams, 0, none)
-  others = round.unfinished & board.beams_on(@listings[beam].doubts) & ~boards.only(beam)
+  others = round.unfinished & board.beams_on(@shortlists[beam].doubts) & ~boards.only(beam)
   boards.for_each(others, other => {
     if round.surveyed & boards.only(other) == 0 { @offer_alone(edit round, board, other, limits) }
     if round.unlisted & boards.only(other) != 0 { return }
-    gain = @listings[beam].agreed_beside(@listings[other])
+    gain = @shortlists[beam].agreed_beside(@shortlists[other])
     trials = round.trials[beam] + round.trials[other]
     if rank_of(Method.two_beams.effort + trials, gain, beam) < round.ranks[beam] {
       round.offer(beam, gain, :two_beams, trials, other)

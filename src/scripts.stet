@@ -100,7 +100,7 @@ inline fn add_clues(edit bytes: List<u8>, clues: [Clue]) {
 
   bytes.push(u8(clues.size))
   for clue in clues {
-    bytes.extend([byte_of(clue.entry), byte_of(clue.exit), u8(clue.bounces)])
+    bytes.extend([pack_gate(clue.entry), pack_gate(clue.exit), u8(clue.bounces)])
   }
 }
 
@@ -144,15 +144,15 @@ inline fn add_listing(edit bytes: List<u8>, side: Side, clues: [Clue], choices: 
   }
 }
 
-inline fn byte_of(gate: Gate) -> u8 { u8(8 * Int(gate.edge) + gate.line) }
-inline fn gate_of(byte: u8) -> Gate { Gate { edge: Direction.all[byte / 8], line: byte % 8 } }
+inline fn pack_gate(gate: Gate) -> u8 { u8(8 * Int(gate.edge) + gate.line) }
+inline fn unpack_gate(byte: u8) -> Gate { Gate { edge: Direction.all[byte / 8], line: byte % 8 } }
 
 inline fn clue_at(bytes: [u8], beam: Size) -> Clue {
   require beam < bytes[0]
   claim result == clue_in(bytes, beam)
 
   packed = bytes[1 + clue_size * beam..][..clue_size]
-  Clue { entry: gate_of(packed[0]), exit: gate_of(packed[1]), bounces: packed[2] }
+  Clue { entry: unpack_gate(packed[0]), exit: unpack_gate(packed[1]), bounces: packed[2] }
 }
 
 // What `clues` and `hints` read from a script.

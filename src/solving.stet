@@ -8,18 +8,18 @@ part planning
 import ./boards { Beam, Beams, Board, most_beams }
 import ./grid { Squares, every_square }
 import ./hints { Limits, Method, Step, most_routes }
-import ./listings { Listing }
+import ./shortlists { Shortlist }
 import ./marks { Marks }
 import ./surveys { Budget, RouteList, Tally, Walk }
 
 // This is all scratch space, which is kept between calls to save clearing it.
-pub type Solver { walk: Walk, routes: RouteList, listings: [Listing; most_beams] }
+pub type Solver { walk: Walk, routes: RouteList, shortlists: [Shortlist; most_beams] }
 
 pub fn Solver.new() -> Solver {
   Solver {
     walk: Walk.new(),
     routes: [Marks {}; most_routes],
-    listings: [Listing.new(); most_beams],
+    shortlists: [Shortlist.new(); most_beams],
   }
 }
 
@@ -37,7 +37,7 @@ data Progress {
   listed: Beams = 0,
   // The beams that have been surveyed since a square was last settled.
   surveyed: Beams = 0,
-  // The listings that have changed since they were last compared.
+  // The shortlists that have changed since they were last compared.
   changed: Beams = 0,
 }
 
@@ -74,8 +74,8 @@ pub simd fn Solver.can_solve(edit self, board: Board, shown: Beams, limits: Limi
     })
 
     boards.for_each(unfinished & now.listed, beam => {
-      if @listings[beam].doubts & now.settled == 0 { return }
-      now.settle(@listings[beam].prune(now.settled))
+      if @shortlists[beam].doubts & now.settled == 0 { return }
+      now.settle(@shortlists[beam].prune(now.settled))
       now.changed |= boards.only(beam)
     })
 
@@ -127,7 +127,7 @@ inline fn Solver.note(
     if tally.count == 1 {
       now.settle(board.paths[beam])
     } else {
-      now.settle(@listings[beam].fill(@routes, tally.count, board.layout, board.paths[beam]))
+      now.settle(@shortlists[beam].fill(@routes, tally.count, board.layout, board.paths[beam]))
       now.listed |= boards.only(beam)
       now.changed |= boards.only(beam)
     }
@@ -140,7 +140,7 @@ inline fn Solver.note(
 inline fn Solver.compared(self, listed: Beams, changed: Beams) -> Squares {
   var found: Squares = 0
   boards.for_each(listed, beam => {
-    own = @listings[beam]
+    own = @shortlists[beam]
     others = if changed & boards.only(beam) != 0 {
       listed ^ boards.only(beam)
     } else {
@@ -148,7 +148,7 @@ inline fn Solver.compared(self, listed: Beams, changed: Beams) -> Squares {
     }
 
     boards.for_each(others, other => {
-      if own.might_block(@listings[other]) { found |= own.agreed_beside(@listings[other]) }
+      if own.might_block(@shortlists[other]) { found |= own.agreed_beside(@shortlists[other]) }
     })
   })
 

@@ -33,7 +33,7 @@ data Entrance { leg: Leg, lower: Squares, stride: Stride }
 type Stride = Int where 1 <= it <= 8
 
 const entrances: List<Entrance> = List.filled_by(32, end => {
-  Gate { edge, line } = boards.gate_of(end)
+  Gate { edge, line } = boards.gate_at_end(end)
   descending = if edge is :east | :south { every_square } else { 0 }
   leg = Leg { ahead: grid.line_mask(edge, line), descending, line }
   if edge.is_horizontal() {

@@ -232,25 +232,25 @@ fn what_to_write(edit text: Text, fresh: Squares, layout: Layout) {
     text.size <= old text.size + `Put / in Put \ in Dot`.size + 4 * fresh.count_ones()
   }
 
-  add_order(edit text, "Put / in", fresh & layout.rising)
-  add_order(edit text, `Put \ in`, fresh & layout.falling)
-  add_order(edit text, "Dot", fresh & ~layout.mirrors())
+  add_instruction(edit text, "Put / in", fresh & layout.rising)
+  add_instruction(edit text, `Put \ in`, fresh & layout.falling)
+  add_instruction(edit text, "Dot", fresh & ~layout.mirrors())
   text.truncate(text.size - " ".size)
 }
 
 // Adds a sentence and a space, unless there are no squares.
-inline fn add_order(edit text: Text, order: Str, squares: Squares) {
-  proved require is_plain(order) and order.size > 0
+inline fn add_instruction(edit text: Text, opening: Str, squares: Squares) {
+  proved require is_plain(opening) and opening.size > 0
   claim adds_words(old text, text)
-  claim text.size <= old text.size + order.size + 4 * squares.count_ones() + 1
+  claim text.size <= old text.size + opening.size + 4 * squares.count_ones() + 1
 
   if squares == 0 { return }
-  text.add(order)
+  text.add(opening)
   var left = squares
   while left != 0 {
-    invariant adds_words(old text, text) and text.size >= old text.size + order.size
+    invariant adds_words(old text, text) and text.size >= old text.size + opening.size
     invariant text.size + 4 * left.count_ones()
-      == old text.size + order.size + 4 * squares.count_ones()
+      == old text.size + opening.size + 4 * squares.count_ones()
 
     text.add(" {square_name(left.trailing_zeros())},")
     left &= left - 1

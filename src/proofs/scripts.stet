@@ -27,8 +27,8 @@ spec fn has_clue(bytes: [u8], beam: Int, clue: Clue) -> Bool {
   at = 1 + clue_size * beam
   0 <= at
     and at + 2 < bytes.size
-    and bytes[at] == byte_of(clue.entry)
-    and bytes[at + 1] == byte_of(clue.exit)
+    and bytes[at] == pack_gate(clue.entry)
+    and bytes[at + 1] == pack_gate(clue.exit)
     and bytes[at + 2] == clue.bounces
 }
 

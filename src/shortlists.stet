@@ -6,7 +6,7 @@ import ./surveys { RouteList }
 // Each route has a lane. `rising` and `falling` have the squares where it's wrong about a mirror of
 // that slant. A lane with no route holds the right one again, which changes no result, and so every
 // loop here has a fixed length.
-pub type Listing {
+pub type Shortlist {
   settled: Lanes = no_lanes,
   rising: Lanes = no_lanes,
   falling: Lanes = no_lanes,
@@ -20,11 +20,11 @@ type Lanes = [Squares; most_routes]
 
 const no_lanes: Lanes = [0; most_routes]
 
-pub fn Listing.new() -> Listing { Listing {} }
+pub fn Shortlist.new() -> Shortlist { Shortlist {} }
 
 // Takes the first `count` routes, and returns the squares that they agree on. With none, the beam
 // has only its right route.
-pub inline fn Listing.fill(
+pub inline fn Shortlist.fill(
   edit self,
   routes: RouteList,
   count: Int,
@@ -49,7 +49,7 @@ pub inline fn Listing.fill(
 
 // Drops the routes that the settled squares rule out, and returns what the rest agree on. One of
 // them is right, so that's the squares that none gets wrong or leaves out.
-pub inline fn Listing.prune(edit self, settled: Squares) -> Squares {
+pub inline fn Shortlist.prune(edit self, settled: Squares) -> Squares {
   var shared = @path, doubts: Squares = 0
   for at in 0..most_routes {
     is_left = grid.mask_if((@rising[at] | @falling[at]) & settled == 0)
@@ -65,10 +65,10 @@ pub inline fn Listing.prune(edit self, settled: Squares) -> Squares {
 }
 
 // A route that blocks the other beam has to clash with that beam's right route, among the rest.
-pub inline fn Listing.might_block(self, other: Listing) -> Bool { @doubts & other.path != 0 }
+pub inline fn Shortlist.might_block(self, other: Shortlist) -> Bool { @doubts & other.path != 0 }
 
 // Returns what the routes agree on, apart from those that would block the other beam.
-pub inline fn Listing.agreed_beside(self, other: Listing) -> Squares {
+pub inline fn Shortlist.agreed_beside(self, other: Shortlist) -> Squares {
   var has_room = no_lanes
   for rival in 0..most_routes {
     for at in 0..most_routes {
