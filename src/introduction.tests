@@ -99,9 +99,10 @@ fn commands_in(text: Str) -> List<List<Text>> {
     .map(line => { shlex.split(line) else panic("a quote is left open") })
 }
 
-fn order_asked_by(words: [Text]) -> Order? {
+fn order_asked_by(words: [Text]) -> Order {
   given = cli.parse<Options>("mirrors", words[1..].map(word => word[..]))
-  Order { request: given.request(), seed: try given.seed, title: given.chosen_title() }
+  expect given.seed is not none
+  given.job().order
 }
 
 // What an order's command would be on a page of any width.

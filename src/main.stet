@@ -7,19 +7,11 @@ import cores
 import io
 import ./booklet { Booklet }
 import ./collection
-import ./options { Options }
-import ./orders { Order }
+import ./options { Job }
 import ./parts { Part }
 
-// A seed that's chosen for the user is short enough to copy from paper.
-const random_seeds = 1_000_000_000
-
 fn main() -> u8 {
-  given = Options.read() catch e { return cli.report(e) }
-  request = given.request() catch e { return cli.report(e) }
-  wanted = given.chosen_parts() catch e { return cli.report(e) }
-  title = given.chosen_title() catch e { return cli.report(e) }
-  order = Order { request, seed: given.seed else u64(Random.below(random_seeds)), title }
+  Job { order, parts } = options.read_job() catch e { return cli.report(e) }
   puzzles = collection.gather(order) catch e {
     return io.report(
       1,
@@ -34,7 +26,7 @@ fn main() -> u8 {
     )
   }
 
-  print(Booklet(puzzles, order), wanted) catch e {
+  print(Booklet(puzzles, order), parts) catch e {
     return io.report(3, "mirrors: the booklet is incomplete: {e}")
   }
 

@@ -2,7 +2,7 @@ import shlex
 import server/scenarios { CommandResult, run_command }
 import ./levels { Level }
 import ./mixes { Mix }
-import ./orders { WeekNumber }
+import ./orders { Order, WeekNumber }
 
 fn with_tool(scene: fn()) { scenarios.run(main, autostart: false, scene) }
 

@@ -1,8 +1,8 @@
-// Reads the command line.
+// Turns the command line into a job.
 import cli
 import ./levels { Level }
 import ./mixes { Count, Mix }
-import ./orders { Request, Week, WeekNumber }
+import ./orders { Order, Request, Week, WeekNumber }
 import ./parts { Part, PartList }
 import ./titles { Title }
 
@@ -41,11 +41,14 @@ pub Options is cli.Cli {
   title as "--title TEXT"
 }
 
+// What a command line asks for: a booklet, and the parts of it to print.
+pub data Job { order: Order, parts: List<Part> }
+
 const most_of_a_level = 100_000
 
 fn misuse(message: LogLine) -> cli.Error { cli.invalid("mirrors", message) }
 
-pub fn Options.read() -> Options {
+pub fn read_job() -> Job {
   options = cli.read<Options>("mirrors")
 
   // cli can only refuse every repeat, and the other options have always taken their last value.
@@ -53,7 +56,7 @@ pub fn Options.read() -> Options {
     if times_given(name) > 1 { fail misuse("{name} was given twice") }
   }
 
-  options
+  options.job()
 }
 
 // A title is the only value that can look like an option, and it isn't counted as one.
@@ -67,28 +70,76 @@ fn times_given(name: Str) -> Int {
   times
 }
 
-// Fails if the options don't go together.
-pub fn Options.request(self) -> Request {
-  week = @chosen_week()
-  (count, from, to) = (@count else 10, @from else Level.beginner, @to else Level.expert)
-  mix = if @mix is some(given) {
+// Fails if the options don't go together. Of several mistakes, the first that's found is reported,
+// so moving these lines changes the message.
+pub fn Options.job(self) -> Job {
+  @check_week()
+  @check_counts()
+  var order = Order { request: @request(), seed: @chosen_seed() }
+  @check_limit(order)
+  parts = @chosen_parts()
+  order.title = @chosen_title()
+  Job { order, parts }
+}
+
+fn Options.check_week(self) {
+  if @used is not none and (@week is none or @seed is none) {
+    fail misuse("--used needs both --week and --seed")
+  }
+
+  if @week is some(number) and number > 1 and @used is none {
+    fail misuse("after --week 1, both --used and --seed are needed, as on last week's page 2")
+  }
+}
+
+fn Options.check_counts(self) {
+  if @mix is some(mix) {
     if @count is not none or @from is not none or @to is not none {
       fail misuse("--mix can't be given with -n (--count), --from or --to")
     }
 
-    if given == Mix {} { fail misuse("--mix can't be all 0") }
-    given
-  } else {
-    if Int(from) > Int(to) { fail misuse("--from is a harder level than --to") }
-    if week is none { return :even(count, from, to) }
-    Mix.even(count, from, to)
+    if mix == Mix {} { fail misuse("--mix can't be all 0") }
+  } else if Int(@easiest()) > Int(@hardest()) {
+    fail misuse("--from is a harder level than --to")
   }
-
-  @check_totals(mix)
-  if week is some(this) { :weekly(mix, this) } else { :mixed(mix) }
 }
 
-pub fn Options.chosen_parts(self) -> List<Part> {
+fn Options.check_limit(self, order: Order) {
+  // The limit is only on --mix and --week. A plain -n may be any size, and is never refused: it
+  // gets its puzzles, or runs out of them.
+  if order.request is :even(_, _, _) { return }
+
+  counted_by: LogLine = if @mix is none { "-n (--count) with --week" } else { "--mix" }
+  for level in Level.all {
+    used = order.used().at(level)
+    if order.mix().at(level) > most_of_a_level - used {
+      names: LogLine = if used == 0 { counted_by } else { "--used and {counted_by}" }
+      fail misuse("{names} may come to {most_of_a_level} {level.name} puzzles at most")
+    }
+  }
+}
+
+fn Options.request(self) -> Request {
+  if @week is some(number) {
+    mix = @mix else Mix.even(@chosen_count(), @easiest(), @hardest())
+    :weekly(mix, Week { number, used: @used else Mix {} })
+  } else if @mix is some(mix) {
+    :mixed(mix)
+  } else {
+    :even(@chosen_count(), @easiest(), @hardest())
+  }
+}
+
+fn Options.chosen_count(self) -> Count { @count else 10 }
+fn Options.easiest(self) -> Level { @from else :beginner }
+fn Options.hardest(self) -> Level { @to else :expert }
+
+// A seed that's chosen for the user is short enough to copy from paper.
+const random_seeds = 1_000_000_000
+
+fn Options.chosen_seed(self) -> u64 { @seed else u64(Random.below(random_seeds)) }
+
+fn Options.chosen_parts(self) -> List<Part> {
   given = @part else return copy Part.all
   if @seed is none {
     fail misuse("--part needs --seed, so that the parts belong together")
@@ -97,32 +148,8 @@ pub fn Options.chosen_parts(self) -> List<Part> {
   given.parts
 }
 
-pub fn Options.chosen_title(self) -> Title? {
+fn Options.chosen_title(self) -> Title? {
   given = try @title
   Title.of(given.text())
     else fail misuse("--title must be 1 to 28 plain ASCII characters, with no space at either end")
-}
-
-fn Options.chosen_week(self) -> Week? {
-  if @used is not none and (@week is none or @seed is none) {
-    fail misuse("--used needs both --week and --seed")
-  }
-
-  number = try @week
-  if number > 1 and @used is none {
-    fail misuse("after --week 1, both --used and --seed are needed, as on last week's page 2")
-  }
-
-  Week { number, used: @used else Mix {} }
-}
-
-fn Options.check_totals(self, mix: Mix) {
-  counted_by: LogLine = if @mix is none { "-n (--count) with --week" } else { "--mix" }
-  for level in Level.all {
-    used = @used?.at(level) else 0
-    if mix.at(level) > most_of_a_level - used {
-      names: LogLine = if used == 0 { counted_by } else { "--used and {counted_by}" }
-      fail misuse("{names} may come to {most_of_a_level} {level.name} puzzles at most")
-    }
-  }
 }
