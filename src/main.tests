@@ -1,19 +1,11 @@
-import shlex
 import server/scenarios { run_command }
+import ./commands { commands_in }
 import ./levels { Level }
 import ./mixes { Mix }
 import ./orders { Order, WeekNumber }
 
 // Lets a test call run_command.
 pub fn with_tool(scene: fn()) { scenarios.run(main, autostart: false, scene) }
-
-test "a booklet with a random seed says how to print it again" with scenarios {
-  with_tool(() => {
-    first = run_command("-n 1 --from easy")
-    recipe = first.stdout.lines().filter_map(line => line.strip_prefix("  mirrors "))
-    expect recipe.size == 1 and run_command(recipe[0]) == first
-  })
-}
 
 test "pieces come out whole and in order, with nothing left over from a spare buffer"
     with scenarios {
@@ -24,46 +16,6 @@ test "pieces come out whole and in order, with nothing left over from a spare bu
   expected = List.filled_by(book.piece_count(), number => book.piece(number)).join("")
   expect book.piece(1, "what was left in a spare buffer") == book.piece(1)
   with_tool(() => expect run_command(recipe.trim_prefix("mirrors ")).stdout == expected)
-}
-
-// Returns the arguments of the command under this heading, as a shell would join its lines.
-fn command_under(heading: Str, booklet: Str) -> Text {
-  rest = booklet.cut_text("{heading}\n  mirrors ").1 else panic("there's no such command")
-  rest.replace("\\\n", "").lines()[0]
-}
-
-test "a mix's page 2 ends with its command" with scenarios {
-  with_tool(() => {
-    result = run_command("--seed 7 --mix 2,0,1,0,0")
-    expect result.stdout.contains("AGAIN\n  mirrors --mix 2,0,1,0,0 --seed 7\n\x0c")
-  })
-}
-
-test "a week's page 2 ends with its own command and the next week's" with scenarios {
-  ending = """
-    TO PRINT THIS BOOKLET AGAIN
-      mirrors --mix 1,0,1,0,0 --seed 7 --week 2 --used 2,2,1,0,0
-
-    TO PRINT NEXT WEEK'S BOOKLET
-      mirrors --mix 1,0,1,0,0 --seed 7 --week 3 --used 3,2,2,0,0
-      You may change the numbers after --mix. Keep the rest.
-    """
-  with_tool(() => {
-    result = run_command("--mix 1,0,1,0,0 --seed 7 --week 2 --used 2,2,1,0,0")
-    expect result.stdout.contains("\n\n{ending}\n\x0cPUZZLES")
-    expect result.stdout.contains("PUZZLE 1\nBeginner, difficulty 9. Find 4 mirrors.\n")
-    expect result.stdout.contains("PUZZLE 2\nMedium, difficulty 40. Find 11 mirrors.\n")
-  })
-}
-
-test "week 999 has no next week" with scenarios {
-  with_tool(() => {
-    before = run_command("-n 1 --seed 7 --week 998 --used 5,0,0,0,0").stdout
-    last = run_command(command_under("NEXT WEEK'S BOOKLET", before)).stdout
-    expect last.contains(
-      "AGAIN\n  mirrors --mix 1,0,0,0,0 --seed 7 --week 999 --used 6,0,0,0,0\n\x0c"
-    )
-  })
 }
 
 test "week 1's command with only the week changed warns that its puzzles come again"
@@ -117,43 +69,6 @@ test "a later week that counts nothing as used warns in one line, and no other b
   })
 }
 
-test "the command for printing a mix or a week again prints that very booklet" with scenarios {
-  arguments = each(
-    "--mix 0,2,0,1,0",
-    "-n 3 --from easy --to medium --week 1",
-    "--mix 1,0,0,0,0 --week 1 --seed 7 --used 3,0,0,0,0",
-    "--mix 1,0,0,0,0 --week 998 --seed 18446744073709551615 --used 4,100000,100000,0,100000",
-  )
-  with_tool(() => {
-    first = run_command(arguments)
-    expect run_command(command_under("AGAIN", first.stdout)) == first
-  })
-}
-
-test "a title is on every page, and in the commands for this week and the next" with scenarios {
-  title = each(
-    "C Wing Puzzle Circle",
-    "x",
-    "Jo's  circle",
-    `"$HOME" \ {1} #!*;`,
-    "'".repeat(28),
-    "-=C Wing=-",
-    "--",
-    "--help",
-    "--title",
-    "--week",
-    "--mix=1",
-  )
-  with_tool(() => {
-    first = run_command("--title {shlex.quote(title)} --mix 1,0,0,0,0 --week 1")
-    expect first.exit_code == 0 and run_command(command_under("AGAIN", first.stdout)) == first
-    next = run_command(command_under("NEXT WEEK'S BOOKLET", first.stdout))
-    for page in first.stdout.split('\x0c').list() + next.stdout.split('\x0c').list() {
-      expect page.lines()[1].ends_with("= {title} ==")
-    }
-  })
-}
-
 table part_named_by(first_word: Str) -> Str {
   "MIRROR" or "IF" => "rules"
   "PUZZLES"        => "puzzles"
@@ -203,7 +118,7 @@ test "page 2's command with --part added prints that booklet's own pages" (
 
   with_tool(() => {
     whole = run_command(arguments).stdout
-    result = run_command("{command_under("AGAIN", whole)} --part {part.name}")
+    result = run_command("{commands_in(whole).again} --part {part.name}")
     expect result.exit_code == 0 and result.stdout == pages_of(whole, [part.name])
   })
 }

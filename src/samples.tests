@@ -1,8 +1,12 @@
-// Makes puzzles by hand, for tests.
+// Values that the tests of several modules make by hand.
 import ./boards { Beam, Board }
 import ./grid { Layout, Side }
 import ./levels { Level }
+import ./mixes { Mix }
 import ./puzzles { Puzzle }
+
+// No mix within the limit takes more room in a command.
+pub const widest_mix = Mix { shares: [100_000; 5] }
 
 // `hidden` has places in the list of all of the layout's clues.
 pub fn puzzle(side: Side, answer: Layout, level: Level, hidden: [Beam] = []) -> Puzzle? {
