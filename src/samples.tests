@@ -15,3 +15,9 @@ pub fn puzzle(side: Side, answer: Layout, level: Level, hidden: [Beam] = []) -> 
   for beam in hidden { shown &= ~boards.only(beam) }
   Puzzle.of(board, shown, level.limits())
 }
+
+pub fn one_puzzle_of(level: Level) -> Mix {
+  var mix = Mix {}
+  mix.shares[Int(level)] = 1
+  mix
+}
