@@ -4,6 +4,7 @@ part proofs/collection
 import parallel
 import random
 import ./levels { Level }
+import ./mixes { Share }
 import ./orders { Order }
 import ./puzzles { Puzzle }
 import ./symmetry { Shape, Symmetry }
@@ -34,15 +35,17 @@ const max_batch = 1024
 // About half of all tries make a puzzle, so this many without a new one means that few are left.
 const max_fruitless_tries = 10_000
 
-// Returns false if the puzzle, or an image of it, is already there.
-// A used puzzle isn't kept, but its images are still refused.
-fn Pile.add(edit self, take puzzle: Puzzle, is_used: Bool = false) -> Bool {
-  claim @puzzles.size == old @puzzles.size + Int(result and not is_used)
+// Returns false if the pile has already met the puzzle, or an image of it.
+fn Pile.add(edit self, take puzzle: Puzzle) -> Bool {
+  claim @puzzles.size == old @puzzles.size + Int(result)
 
-  if not @shapes.add(shape_of(puzzle)) { return false }
-  if not is_used { @puzzles.push(puzzle) }
+  if not @note_shape(puzzle) { return false }
+  @puzzles.push(puzzle)
   true
 }
+
+// Makes the pile refuse the puzzle and its images from now on. Returns false if it already did.
+fn Pile.note_shape(edit self, puzzle: Puzzle) -> Bool { @shapes.add(shape_of(puzzle)) }
 
 // Puzzles with the same score stay in the order that they were found.
 fn Pile.sorted(take self) -> Collection {
@@ -133,20 +136,25 @@ pub fn gather(order: Order) -> Collection {
 
     invariant every puzzle in pile.puzzles { is_due(order, puzzle) }
 
-    pile.add_level(level, used.at(level), mix.at(level), order.seed, max_fruitless_tries)
+    pile.add_level(Quota { level, seed: order.seed, used: used.at(level), count: mix.at(level) })
   }
 
   pile.sorted()
 }
 
 // A seed's list for a level has what its tries find, in order, less any image of an earlier puzzle.
-// This passes over the first `used` of that list, and adds the next `count`.
-fn Pile.add_level(edit self, level: Level, used: Int, count: Int, seed: u64, patience: Size) {
-  require used >= 0, count >= 0
-  claim if succeeds { @puzzles.size == old @puzzles.size + count }
-  spec is_new_level = (old self).lacks(level)
-  claim if is_new_level { @has_grown_from(old self, level, seed, used, used + count) }
+// A booklet passes over the first `used` of that list, and takes the next `count`.
+data Quota { level: Level, seed: u64, used: Share = 0, count: Share }
 
+// Fails after more than `patience` tries in a row that find no new puzzle.
+fn Pile.add_level(edit self, quota: Quota, patience: Size = max_fruitless_tries) {
+  claim if succeeds { @puzzles.size == old @puzzles.size + quota.count }
+  spec is_new_level = (old self).lacks(quota.level)
+  claim if is_new_level {
+    @has_grown_from(old self, quota.level, quota.seed, quota.used, quota.used + quota.count)
+  }
+
+  Quota { level, seed, used, count } = quota
   if count == 0 { return }
   end = used + count
   var found = 0, tries = 0, fruitless = 0
@@ -163,7 +171,9 @@ fn Pile.add_level(edit self, level: Level, used: Int, count: Int, seed: u64, pat
 
       if found == end { break }
       proof lists_one_more_try(level, seed, tries + at, candidate, used, end)
-      if candidate is some(puzzle) and @add(puzzle, is_used: found < used) {
+      is_new = candidate is some(puzzle)
+        and if found < used { @note_shape(puzzle) } else { @add(puzzle) }
+      if is_new {
         found += 1
         fruitless = 0
       } else {

@@ -46,8 +46,11 @@ test "the levels share the count, and scores never fall" {
 test "it gives up when it stops finding new puzzles" {
   // The second run's tries are the first one's, so each finds a puzzle that's already there.
   var pile = Pile {}
-  pile.add_level(:beginner, 0, 20, 3, max_fruitless_tries)
-  expect pile.add_level(:beginner, 0, 1, 3, 10) fails RanOut { level: :beginner, found: 0 }
+  pile.add_level(Quota { level: :beginner, seed: 3, count: 20 })
+  expect pile.add_level(Quota { level: :beginner, seed: 3, count: 1 }, patience: 10) fails RanOut {
+    level: :beginner,
+    found: 0,
+  }
 }
 
 test "batches and one sort give what trying and inserting one at a time does" {
@@ -114,7 +117,8 @@ test "a level that nothing is taken from can't run out" {
 // With no patience, a list ends at its first fruitless try.
 fn end_of_list(used: Size, count: Size) -> Size? {
   var pile = Pile {}
-  pile.add_level(:beginner, used, count, 3, 0) catch e { return e.found }
+  quota = Quota { level: :beginner, seed: 3, used, count }
+  pile.add_level(quota, patience: 0) catch e { return e.found }
   none
 }
 
