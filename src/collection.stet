@@ -58,15 +58,20 @@ fn Pile.sorted(take self) -> Collection {
 
 fn shape_of(puzzle: Puzzle) -> Shape { symmetry.shape_of(puzzle.side, puzzle.answer) }
 
+// Whether this rotation or reflection turns one puzzle's clues, or its answer, into the other's.
+spec fn are_images(a: Puzzle, b: Puzzle, how: Symmetry) -> Bool {
+  a.side == b.side
+    and (symmetry.turns_clues_into(a.side, a.script.shown(), b.script.shown(), how)
+      or symmetry.turns_into(a.side, a.answer, b.answer, how))
+}
+
 // No puzzle in a collection is a rotation or a reflection of another, and nor is any answer.
 pub proof fn no_two_are_images(collection: Collection, i: Size, j: Size, how: Symmetry) {
   require i < collection.puzzles.size, j < collection.puzzles.size, i != j
 
   spec a = collection.puzzles[i]
   spec b = collection.puzzles[j]
-  claim not (a.side == b.side
-    and symmetry.turns_clues_into(a.side, a.script.shown(), b.script.shown(), how))
-  claim not (a.side == b.side and symmetry.turns_into(a.side, a.answer, b.answer, how))
+  claim not are_images(a, b, how)
 
   differ_by_shape(a, b, how)
 }
@@ -112,9 +117,7 @@ pub proof fn none_comes_twice(
   how: Symmetry,
 ) {
   require orders.is_series(weeks), i < j < weeks.size, is_due(weeks[i], a), is_due(weeks[j], b)
-  claim not (a.side == b.side
-    and symmetry.turns_clues_into(a.side, a.script.shown(), b.script.shown(), how))
-  claim not (a.side == b.side and symmetry.turns_into(a.side, a.answer, b.answer, how))
+  claim not are_images(a, b, how)
 
   orders.counts_as_used(weeks, i, j, a.level())
   differ_by_week(weeks[i], weeks[j], a, b)

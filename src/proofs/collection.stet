@@ -84,9 +84,7 @@ proof fn differ_by_week(earlier: Order, later: Order, a: Puzzle, b: Puzzle) {
 
 proof fn differ_by_shape(a: Puzzle, b: Puzzle, how: Symmetry) {
   require shape_of(a) != shape_of(b)
-  claim not (a.side == b.side
-    and symmetry.turns_clues_into(a.side, a.script.shown(), b.script.shown(), how))
-  claim not (a.side == b.side and symmetry.turns_into(a.side, a.answer, b.answer, how))
+  claim not are_images(a, b, how)
 
   if a.side != b.side { return }
   symmetry.answers_turn_with_clues(
