@@ -96,9 +96,9 @@ test "a command ends with the title, and one with -n is then broken before an op
 test "a title is only quoted in halves if it's too long for its own line" {
   order = Order { request: :mixed(widest_mix), seed: 7, title: "'".repeat(10) + "a".repeat(18) }
   apostrophe = `'\''`
-  expect command_for(order).text.lines()[1..]
+  expect command_for(order).lines()[1..]
     == ["    --title '{apostrophe.repeat(10)}{"a".repeat(18)}'"]
-  expect command_for(Order { ..order, title: "'".repeat(11) + "a".repeat(17) }).text.lines()[1..]
+  expect command_for(Order { ..order, title: "'".repeat(11) + "a".repeat(17) }).lines()[1..]
     == ["    --title '{apostrophe.repeat(11)}aaa'\\", "'{"a".repeat(14)}'"]
 }
 

@@ -1,15 +1,15 @@
 import ./plain
 import ./plain_beams
 
-fn lines_of(draw: fn(edit Paragraph)) -> List<Text> {
+fn drawn_by(draw: fn(edit Paragraph)) -> List<Text> {
   var out = Paragraph.new()
   draw(edit out)
-  out.text.lines().map(line => "{line}")
+  out.lines()
 }
 
 test "a puzzle has each beam's label at both ends, and none for a hidden beam" {
   layout = plain.layout(`\.. ... \./`)
-  expect lines_of(
+  expect drawn_by(
     (edit out) => add_grid(edit out, 3, plain_beams.all_clues(3, layout)[..5], layout)
   )
     == [
@@ -27,7 +27,7 @@ test "a puzzle has each beam's label at both ends, and none for a hidden beam" {
 }
 
 test "an answer has a dot for each empty square" {
-  expect lines_of((edit out) => add_answer(edit out, 2, plain.layout(`./ \.`)))
+  expect drawn_by((edit out) => add_answer(edit out, 2, plain.layout(`./ \.`)))
     == [`     a b`, `  1  . /`, `  2  \ .`]
 }
 
@@ -49,7 +49,7 @@ test "a long label takes the space before it, and no line ends in a space" {
     },
   ]
 
-  expect lines_of((edit out) => add_grid(edit out, 2, clues)) == [
+  expect drawn_by((edit out) => add_grid(edit out, 2, clues)) == [
     `          a   b`,
     `         J11 K13`,
     `        +---+---+`,
@@ -62,6 +62,6 @@ test "a long label takes the space before it, and no line ends in a space" {
 }
 
 test "drawings are as tall as they're said to be" (side: Side) {
-  expect lines_of((edit out) => add_grid(edit out, side, [])).size == grid_height(side)
-  expect lines_of((edit out) => add_answer(edit out, side, Layout {})).size == answer_height(side)
+  expect drawn_by((edit out) => add_grid(edit out, side, [])).size == grid_height(side)
+  expect drawn_by((edit out) => add_answer(edit out, side, Layout {})).size == answer_height(side)
 }

@@ -67,20 +67,18 @@ fn example() -> Entry {
   reasons = wording.paragraphs(puzzle, :routes)
   instructions = wording.paragraphs(puzzle, :marks)
   steps = List.filled_by(reasons.size, at => {
-    Paragraph.of(lines_of(reasons[at]) + lines_of(instructions[at]).map(line => "    {line[4..]}"))
+    Paragraph.of(reasons[at].lines() + instructions[at].lines().map(line => "    {line[4..]}"))
   })
 
-  opening = Paragraph.of(lines_of(caption) + [""] + pictures + [""])
+  opening = Paragraph.of(caption.lines() + [""] + pictures + [""])
   Entry { heading: "AN EXAMPLE", paragraphs: [opening] + steps }
 }
 
 fn picture(puzzle: Puzzle, shown: Layout) -> List<Text> {
   var drawn = Paragraph.new()
   drawing.add_grid(edit drawn, puzzle.side, puzzle.script.clues(), shown)
-  lines_of(drawn)
+  drawn.lines()
 }
-
-fn lines_of(paragraph: Paragraph) -> List<Text> { paragraph.text.lines().map(line => "{line}") }
 
 fn advice() -> Entry {
   points(

@@ -50,6 +50,8 @@ pub fn Paragraph.of(lines: [Text]) -> Paragraph {
   paragraph
 }
 
+pub fn Paragraph.lines(self) -> List<Text> { @text.lines().map(line => "{line}") }
+
 pub inline fn Paragraph.clear(edit self) {
   proof paper.nothing_is_no_lines()
   @text.clear()

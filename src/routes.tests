@@ -2,6 +2,7 @@ import random
 import ./plain
 import ./plain_routes
 import ./plain_beams
+import ./samples { marks_of }
 
 const unlimited = 1 << 40
 
@@ -17,14 +18,14 @@ test "it finds the routes that trying each square in turn does" (
   set_time_limit(120s)
   answer = plain.random_layout(side, seed)
   settled = known.rotate_left(Int(seed % 64)) & grid.all_squares(side)
-  layout = grid.Layout { rising: answer.rising & settled, falling: answer.falling & settled }
+  marks = marks_of(answer, settled)
 
   // The plain version takes ten times as long for each bounce, so large grids get short beams.
   max_bounces = if side <= 3 { 18 } else if side <= 5 { 5 } else { 3 }
   for clue in plain_beams.all_clues(side, answer).filter(clue => clue.bounces <= max_bounces) {
-    routes = find(side, clue, Marks { layout, settled }, unlimited) else panic("there's no limit")
+    routes = find(side, clue, marks, unlimited) else panic("there's no limit")
     expect in_order(routes.all.map(route => (route.layout, route.settled)))
-      == in_order(plain.completions(side, clue, layout, settled))
+      == in_order(plain.completions(side, clue, marks.layout, settled))
   }
 }
 
@@ -43,8 +44,7 @@ test "a list that would take too much work isn't given in part" {
 
 test "the work is counted from the easier end" (side: Side, seed: u64, known: u64) {
   answer = plain.random_layout(side, seed)
-  layout = grid.Layout { rising: answer.rising & known, falling: answer.falling & known }
-  marks = Marks { layout, settled: known & grid.all_squares(side) }
+  marks = marks_of(answer, known & grid.all_squares(side))
   for clue in plain_beams.all_clues(side, answer) {
     reversed = Clue { ..clue, entry: clue.exit, exit: clue.entry }
     expect find(side, clue, marks, 30)?.trials == find(side, reversed, marks, 30)?.trials
@@ -60,8 +60,7 @@ test "the routes, their order and the trials are the plain version's, even for a
 ) {
   answer = plain.random_layout(side, seed)
   settled = known.rotate_left(Int(seed % 64)) & grid.all_squares(side)
-  layout = grid.Layout { rising: answer.rising & settled, falling: answer.falling & settled }
-  marks = Marks { layout, settled }
+  marks = marks_of(answer, settled)
   for right in plain_beams.all_clues(side, answer) {
     clue = Clue { ..right, bounces: right.bounces + Int(extra_bounces) }
     expect find(side, clue, marks, max_trials) == plain_routes.find(side, clue, marks, max_trials)
@@ -78,8 +77,7 @@ test "settling a square never gives a beam more routes or more trials" (side: Si
     var settled: Squares = 0, last = find(side, clue, Marks {}, 100)
     for square in squares {
       settled |= square
-      layout = Layout { rising: answer.rising & settled, falling: answer.falling & settled }
-      found = find(side, clue, Marks { layout, settled }, 100)
+      found = find(side, clue, marks_of(answer, settled), 100)
       if last is some(before) {
         expect found is some(now)
           and now.all.size <= before.all.size

@@ -1,7 +1,8 @@
 // Values that the tests of several modules make by hand.
 import ./boards { Beam, Board }
-import ./grid { Layout, Side }
+import ./grid { Layout, Side, Squares }
 import ./levels { Level }
+import ./marks { Marks }
 import ./mixes { Mix }
 import ./puzzles { Puzzle }
 
@@ -20,4 +21,10 @@ pub fn one_puzzle_of(level: Level) -> Mix {
   var mix = Mix {}
   mix.shares[Int(level)] = 1
   mix
+}
+
+// The marks of a solver who has got these squares of the answer.
+pub fn marks_of(answer: Layout, settled: Squares) -> Marks {
+  layout = Layout { rising: answer.rising & settled, falling: answer.falling & settled }
+  Marks { layout, settled }
 }

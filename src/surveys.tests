@@ -3,6 +3,7 @@ import ./beams { Clue }
 import ./plain
 import ./plain_routes
 import ./plain_beams
+import ./samples { marks_of }
 
 fn survey(clue: Clue, marks: Marks, budget: Budget, edit list: RouteList) -> Tally {
   var walk = Walk.new()
@@ -17,11 +18,6 @@ fn survey(clue: Clue, marks: Marks, budget: Budget, edit list: RouteList) -> Tal
     3 => of_three(track, marks, budget, edit list)
     else => walk.of_many(track, marks, budget, edit list, is_exact: true)
   }
-}
-
-fn marks_of(answer: Layout, settled: Squares) -> Marks {
-  layout = Layout { rising: answer.rising & settled, falling: answer.falling & settled }
-  Marks { layout, settled }
 }
 
 // Compares the surveys of one layout's beams with the lists that a pencil would make.

@@ -5,7 +5,7 @@ import ./plain_beams
 
 // Returns one hint's text at each stage.
 fn stages(puzzle: Puzzle, number: Int) -> List<List<Text>> {
-  Stage.all.map(stage => paragraphs(puzzle, stage)[number - 1].text.lines().map(line => "{line}"))
+  Stage.all.map(stage => paragraphs(puzzle, stage)[number - 1].lines())
 }
 
 fn sample() -> Puzzle {
