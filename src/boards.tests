@@ -1,6 +1,5 @@
 import random
 import ./plain
-import ./plain_beams
 
 // Checks each beam against a walk from square to square.
 fn check(board: Board) {
@@ -27,7 +26,7 @@ fn check(board: Board) {
 test "a new board has the layout's clues, in order" (side: Side, seed: u64) {
   board = Board.new(side, plain.random_layout(side, seed))
   check(board)
-  expect board.clues_of(board.all_beams()) == plain_beams.all_clues(side, board.layout)
+  expect board.clues_of(board.all_beams()) == plain.all_clues(side, board.layout)
 }
 
 test "the beams stay right as mirrors are kept and refused" (side: Side, seed: u64) {

@@ -1,5 +1,4 @@
 import ./plain
-import ./plain_beams
 
 fn drawn_by(draw: fn(edit Paragraph)) -> List<Text> {
   var out = Paragraph.new()
@@ -9,21 +8,18 @@ fn drawn_by(draw: fn(edit Paragraph)) -> List<Text> {
 
 test "a puzzle has each beam's label at both ends, and none for a hidden beam" {
   layout = plain.layout(`\.. ... \./`)
-  expect drawn_by(
-    (edit out) => add_grid(edit out, 3, plain_beams.all_clues(3, layout)[..5], layout)
-  )
-    == [
-      `          a   b   c`,
-      `          J1  K0  L3`,
-      `        +---+---+---+`,
-      `  1  L3 | \ |   |   | J1`,
-      `        +---+---+---+`,
-      `  2  M0 |   |   |   | M0`,
-      `        +---+---+---+`,
-      `  3     | \ |   | / | N1`,
-      `        +---+---+---+`,
-      `              K0  N1`,
-    ]
+  expect drawn_by((edit out) => add_grid(edit out, 3, plain.all_clues(3, layout)[..5], layout)) == [
+    `          a   b   c`,
+    `          J1  K0  L3`,
+    `        +---+---+---+`,
+    `  1  L3 | \ |   |   | J1`,
+    `        +---+---+---+`,
+    `  2  M0 |   |   |   | M0`,
+    `        +---+---+---+`,
+    `  3     | \ |   | / | N1`,
+    `        +---+---+---+`,
+    `              K0  N1`,
+  ]
 }
 
 test "an answer has a dot for each empty square" {

@@ -2,7 +2,6 @@ import ./boards { Beams, Board }
 import ./grid { Layout }
 import ./plain
 import ./solving { Solver }
-import ./plain_beams
 
 const generous = Limits { hardest: :two_beams, max_routes: 4, max_trials: 40 }
 
@@ -25,7 +24,7 @@ fn cases_left(side: Side, clues: [Clue], hint: Hint) -> List<(Layout, u64)> {
 
 // Checks that each hint holds in every case that's left, and returns the methods that were used.
 fn check_hints(side: Side, answer: Layout) -> List<Method> {
-  clues = plain_beams.all_clues(side, answer)
+  clues = plain.all_clues(side, answer)
   hints = solve(side, answer, generous) else return []
   var marks = Marks {}
   for hint in hints {
@@ -77,15 +76,14 @@ test "clues with several answers can't be solved" {
 }
 
 test "clues that contradict each other can't be solved" {
-  crossed =
-    plain_beams.all_clues(2, Layout {})[..1] + plain_beams.all_clues(2, plain.layout(`/. ..`))[..1]
+  crossed = plain.all_clues(2, Layout {})[..1] + plain.all_clues(2, plain.layout(`/. ..`))[..1]
   steps = each([0, 1], [1, 0]).map(beam => Step { beam, other: none, max_trials: 40 })
   expect work_out(2, crossed, steps, generous) is none
 }
 
 test "steps that stop short, settle nothing or ask too much are refused" {
   // The first three beams go down the columns of an empty grid.
-  clues = plain_beams.all_clues(3, Layout {})
+  clues = plain.all_clues(3, Layout {})
   steps = [0, 1, 2].map(beam => Step { beam, other: none, max_trials: 40 })
   expect work_out(3, clues, steps, generous)?.size == 3
   expect work_out(3, clues, steps[..2], generous) is none

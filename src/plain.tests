@@ -73,6 +73,20 @@ pub fn trace(side: Side, mirrors: Layout, entry: Gate) -> Clue {
   }
 }
 
+// Returns one clue for each beam, in clockwise order of their first ends.
+pub fn all_clues(side: Side, mirrors: Layout) -> List<Clue> {
+  var gates = List<Gate>(), clues = List<Clue>()
+  for line in 0..side { gates.push(Gate { edge: :north, line }) }
+  for line in 0..side { gates.push(Gate { edge: :east, line }) }
+  for line in reverse 0..side { gates.push(Gate { edge: :south, line }) }
+  for line in reverse 0..side { gates.push(Gate { edge: :west, line }) }
+  for gate in gates {
+    if not clues.any(clue => clue.exit == gate) { clues.push(trace(side, mirrors, gate)) }
+  }
+
+  clues
+}
+
 pub fn bounce_squares(side: Side, mirrors: Layout, entry: Gate) -> List<u8> {
   var walker = Walker.entering(side, entry), squares = List<u8>()
   while walker.exit(side) is none {

@@ -8,13 +8,12 @@ import ./levels { Level }
 import ./marks { Marks }
 import ./plain
 import ./plain_routes
-import ./plain_beams
 
 pub data Setting { clues: List<Clue>, answer: Layout, hints: List<Hint>, score: Int }
 
 pub fn try_to_set(level: Level, edit rng: Rng) -> Setting? {
   answer = try grow_layout(level, edit rng)
-  var clues = plain_beams.all_clues(level.side, answer)
+  var clues = plain.all_clues(level.side, answer)
   if level.hides_beams() { hide_spare_beams(level, edit clues, edit rng) }
 
   steps = try solve(level.side, clues, level.limits())
@@ -51,7 +50,7 @@ fn grow_layout(level: Level, edit rng: Rng) -> Layout? {
   var layout = Layout {}
   for square in squares {
     larger = layout.with_mirror(square, Slant.all[rng.below(2)])
-    if is_solvable(level, plain_beams.all_clues(side, larger)) { layout = larger }
+    if is_solvable(level, plain.all_clues(side, larger)) { layout = larger }
     if layout.mirror_count() == wanted { break }
   }
 

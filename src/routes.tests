@@ -1,7 +1,6 @@
 import random
 import ./plain
 import ./plain_routes
-import ./plain_beams
 import ./samples { marks_of }
 
 const unlimited = 1 << 40
@@ -22,7 +21,7 @@ test "it finds the routes that trying each square in turn does" (
 
   // The plain version takes ten times as long for each bounce, so large grids get short beams.
   max_bounces = if side <= 3 { 18 } else if side <= 5 { 5 } else { 3 }
-  for clue in plain_beams.all_clues(side, answer).filter(clue => clue.bounces <= max_bounces) {
+  for clue in plain.all_clues(side, answer).filter(clue => clue.bounces <= max_bounces) {
     routes = find(side, clue, marks, unlimited) else panic("there's no limit")
     expect in_order(routes.all.map(route => (route.layout, route.settled)))
       == in_order(plain.completions(side, clue, marks.layout, settled))
@@ -45,7 +44,7 @@ test "a list that would take too much work isn't given in part" {
 test "the work is counted from the easier end" (side: Side, seed: u64, known: u64) {
   answer = plain.random_layout(side, seed)
   marks = marks_of(answer, known & grid.all_squares(side))
-  for clue in plain_beams.all_clues(side, answer) {
+  for clue in plain.all_clues(side, answer) {
     reversed = Clue { ..clue, entry: clue.exit, exit: clue.entry }
     expect find(side, clue, marks, 30)?.trials == find(side, reversed, marks, 30)?.trials
   }
@@ -61,7 +60,7 @@ test "the routes, their order and the trials are the plain version's, even for a
   answer = plain.random_layout(side, seed)
   settled = known.rotate_left(Int(seed % 64)) & grid.all_squares(side)
   marks = marks_of(answer, settled)
-  for right in plain_beams.all_clues(side, answer) {
+  for right in plain.all_clues(side, answer) {
     clue = Clue { ..right, bounces: right.bounces + Int(extra_bounces) }
     expect find(side, clue, marks, max_trials) == plain_routes.find(side, clue, marks, max_trials)
   }
@@ -73,7 +72,7 @@ test "settling a square never gives a beam more routes or more trials" (side: Si
   var rng = random.new(seed)
   var squares = List.filled_by(side * side, at => plain.bit(at / side, at % side))
   rng.shuffle(edit squares)
-  for clue in plain_beams.all_clues(side, answer) {
+  for clue in plain.all_clues(side, answer) {
     var settled: Squares = 0, last = find(side, clue, Marks {}, 100)
     for square in squares {
       settled |= square

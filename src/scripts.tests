@@ -1,7 +1,6 @@
 import ./hints { Limits }
 import ./plain
 import ./plain_setter
-import ./plain_beams
 
 fn check_listing(side: Side, clues: [Clue], listing: Listing, choices: Choices) {
   entry = clues[choices.beam].entry
@@ -14,7 +13,7 @@ fn check_listing(side: Side, clues: [Clue], listing: Listing, choices: Choices) 
 
 // Returns how many of the hints compare two beams.
 fn check_script(side: Side, seed: u64) -> Int {
-  clues = plain_beams.all_clues(side, plain.random_layout(side, seed))
+  clues = plain.all_clues(side, plain.random_layout(side, seed))
   limits = Limits { hardest: :two_beams, max_routes: 4, max_trials: 40 }
   steps = plain_setter.solve(side, clues, limits) else []
   script = Script.new(side, clues, steps)

@@ -2,7 +2,6 @@ import random
 import ./beams { Clue }
 import ./plain
 import ./plain_routes
-import ./plain_beams
 import ./samples { marks_of }
 
 fn survey(clue: Clue, marks: Marks, budget: Budget, edit list: RouteList) -> Tally {
@@ -28,7 +27,7 @@ fn compare(side: grid.Side, seed: u64) {
   var known = rng.next() & rng.next()
   for _ in 0..rng.below(4) { known |= rng.next() }
   budget = Budget { routes: rng.between(1, most_routes), trials: rng.below(60) }
-  for clue in plain_beams.all_clues(side, answer).filter(clue => clue.bounces >= 2) {
+  for clue in plain.all_clues(side, answer).filter(clue => clue.bounces >= 2) {
     tally = survey(clue, marks_of(answer, known | outside), budget, edit list)
     found = plain_routes.find(side, clue, marks_of(answer, known & ~outside), budget.trials)
     if found is some(listed) and listed.all.size <= budget.routes {

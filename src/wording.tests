@@ -1,7 +1,6 @@
 import ./boards
 import ./plain
 import ./samples
-import ./plain_beams
 
 // Returns one hint's text at each stage.
 fn stages(puzzle: Puzzle, number: Int) -> List<List<Text>> {
@@ -15,9 +14,8 @@ fn sample() -> Puzzle {
     Gate { edge: :east, line: 0 },
     Gate { edge: :east, line: 6 },
   ]
-  places = hidden.filter_map(
-    gate => plain_beams.all_clues(7, answer).find_where(clue => clue.entry == gate)
-  )
+  places =
+    hidden.filter_map(gate => plain.all_clues(7, answer).find_where(clue => clue.entry == gate))
   samples.puzzle(7, answer, :hard, places.filter_map(at => boards.Beam.of(at)))
     else panic("this one can be solved")
 }
