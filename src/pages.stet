@@ -272,7 +272,7 @@ fn begin_page(edit text: Text, title: Words, rule: Rule, number: Int) {
 
   proof paper.feeds_a_page(text)
   if number > 1 { text.push('\x0c') }
-  corner: Words = "Page {number}"
+  corner = "Page {number}"
   add_line(edit text, "{title}{spaces[..width - title.size - corner.size]}", corner)
   add_line(edit text, rule, "")
   add_line(edit text, "", "")
