@@ -149,6 +149,8 @@ already crossed out. It also panics rather than print a line or a paragraph that
 - **The words and drawings match what was worked out.** Tests read whole booklets as a solver would.
   They follow the page numbers, redo each hint, recount the difficulty and compare the printed
   answer (src/booklet.tests).
+- **A hint says all that it can.** It lists each route once, crosses out every one that would block
+  the other beam, and settles all that the rest agree on (src/booklet.tests).
 - **The options are read rightly,** `-n` is shared evenly, and wrong options are refused
   (src/options.tests).
 - **Page 2's commands run as printed,** and give the booklets that they promise (src/commands.tests
